@@ -42,3 +42,9 @@ pub fn is_word(letters: [Letter], vocabulary: Vocabulary = :full) -> Bool {
 
   false
 }
+
+// Returns the words of a length, in alphabetical order.
+pub fn words_of_size(size: Int, vocabulary: Vocabulary) -> List<List<Letter>> {
+  if size < 1 or size > longest_word { return [] }
+  packed(vocabulary, size).chunks(size).map(word => word.map(byte => Letter(byte)))
+}

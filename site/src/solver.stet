@@ -1,0 +1,115 @@
+// Finds the shortest way to straighten a level. The search only proposes rows of letters, and each
+// goes through the same rules as a player's move.
+import ./letters { Letter, count_changes }
+import ./level { Drift, Level, forecast, most_changes }
+import ./route { Route }
+import ./words { Vocabulary, words_of_size }
+
+data Neighbor { word: List<Letter>, changes: Int }
+
+// A search meets the same pieces again and again, so it remembers the words that are near each.
+pub type Solver {
+  vocabulary: Vocabulary,
+  words: Map<Int, List<List<Letter>>> = Map(),
+  neighbors: Map<List<Letter>, List<Neighbor>> = Map(),
+}
+
+pub fn Solver.new(vocabulary: Vocabulary) -> Solver { Solver { vocabulary } }
+
+// Returns a shortest solution, or none if every solution takes more than `most_moves`.
+pub fn Solver.solve(edit self, start: Level, most_moves: Size) -> Route? {
+  claim if result is some(route) {
+    route.start() == start and route.end().is_solved() and route.moves() <= most_moves
+  }
+
+  if start.is_solved() { return Route(start) }
+
+  // A tight limit rules out most moves at once, which more than pays for searching again.
+  for limit in 1..=most_moves {
+    if @search(start, limit) is some(route) { return route }
+  }
+
+  none
+}
+
+fn Solver.search(edit self, start: Level, limit: Size) -> Route? {
+  claim if result is some(route) {
+    route.start() == start and route.end().is_solved() and route.moves() <= limit
+  }
+
+  var routes: List<Route> = [Route(start)], seen = Set.of([start])
+  for moves in 0..limit {
+    invariant every route in routes { route.start() == start and route.moves() == moves }
+
+    var longer_routes = List<Route>()
+    for route in routes {
+      invariant every longer in longer_routes {
+        longer.start() == start and longer.moves() == moves + 1
+      }
+
+      for next in @next_levels(route.end(), limit - moves) {
+        invariant every longer in longer_routes {
+          longer.start() == start and longer.moves() == moves + 1
+        }
+
+        if seen.has(next) { continue }
+        seen.add(next)
+        var longer = copy route
+        longer.add_move(next.letters) catch _ { panic("the solver proposed an illegal move") }
+        if longer.end().is_solved() { return longer }
+        longer_routes.push(longer)
+      }
+    }
+
+    routes = longer_routes
+  }
+
+  none
+}
+
+// Returns the levels that are one move away, and leave the bubble time to reach the center.
+fn Solver.next_levels(edit self, level: Level, moves_left: Int) -> List<Level> {
+  var found = List<Level>()
+  for drift in Drift.all {
+    // Only a tie wins, so a bubble that's still travelling needs one more move once it arrives.
+    distance = (level.bubble + drift.step - level.center()).abs()
+    moves_needed = if distance == 0 and drift == :stay { 1 } else { distance + 2 }
+    if moves_needed <= moves_left { found.append(@levels_after(level, drift)) }
+  }
+
+  // The same word twice is a fair way to balance, but a dull one to suggest.
+  found.sort_by(next => next.letters[..next.bubble] == next.letters[next.bubble..])
+  found
+}
+
+fn Solver.levels_after(edit self, level: Level, drift: Drift) -> List<Level> {
+  bubble = level.bubble + drift.step
+  lefts = @words_near(level.letters[..bubble])
+  rights = @words_near(level.letters[bubble..])
+  var found = List<Level>()
+  for left in lefts {
+    for right in rights {
+      if left.changes + right.changes > most_changes { break }
+      letters = copy left.word + right.word
+      if forecast(letters, level.bubble).drift != drift { continue }
+      if Level.of(letters, bubble) is some(next) and next != level { found.push(next) }
+    }
+  }
+
+  found
+}
+
+// Returns the words that one move could make of `piece`, with the nearest first.
+fn Solver.words_near(edit self, piece: [Letter]) -> List<Neighbor> {
+  if @neighbors.get(piece) is some(known) { return known }
+  if not @words.has(piece.size) { @words[piece.size] = words_of_size(piece.size, @vocabulary) }
+  var near = List<Neighbor>()
+  for word in @words[piece.size] {
+    changes = count_changes(piece, word)
+    if changes <= most_changes { near.push(Neighbor { word, changes }) }
+  }
+
+  near.sort_by(neighbor => neighbor.changes)
+  @neighbors[piece] = near
+  near
+}
