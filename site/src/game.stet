@@ -1,0 +1,76 @@
+// One attempt at a puzzle: the moves made so far, and the letters pencilled in for the next.
+import ./letters { Letter, count_changes }
+import ./level { Forecast, Level, forecast, is_legal, most_changes }
+import ./puzzle { Puzzle }
+import ./route { Route }
+
+pub type Stage = playing | solved | out_of_moves
+pub type GameOver {}
+
+pub type Game {
+  pub readonly puzzle: Puzzle,
+  pub readonly route: Route,
+  pub readonly draft: List<Letter>,
+}
+  claim @route.start() == @puzzle.start()
+  claim @route.moves() <= @puzzle.allowance
+  claim @draft.size == @route.end().letters.size
+  claim count_changes(@route.end().letters, @draft) <= 2
+
+pub fn Game.new(puzzle: Puzzle) -> Game {
+  Game { puzzle, route: Route(puzzle.start()), draft: puzzle.start().letters }
+}
+
+pub fn Game.level(self) -> read Level { @route.end() }
+
+pub fn Game.moves_left(self) -> Int { @puzzle.allowance - @route.moves() }
+
+pub fn Game.stage(self) -> Stage {
+  if @level().is_solved() { :solved } else if @moves_left() == 0 { :out_of_moves } else { :playing }
+}
+
+pub fn Game.changes(self) -> Int { count_changes(@level().letters, @draft) }
+
+pub fn Game.is_changed(self, at: Int) -> Bool { @draft[at] != @level().letters[at] }
+
+pub fn Game.forecast(self) -> Forecast { forecast(@draft, @level().bubble) }
+
+// Returns false, and does nothing, if the game is over or this would be a third change.
+pub fn Game.pencil(edit self, at: Int, letter: Letter) -> Bool {
+  require 0 <= at < @draft.size
+  claim identical(@route, old @route)
+  claim if result { @draft[at] == letter } else { identical(self, old self) }
+
+  var draft = copy @draft
+  draft[at] = letter
+  if @stage() != :playing or count_changes(@level().letters, draft) > most_changes { return false }
+  @draft = draft
+  true
+}
+
+pub fn Game.erase(edit self, at: Int) {
+  require 0 <= at < @draft.size
+
+  _ = @pencil(at, @level().letters[at])
+}
+
+pub fn Game.erase_all(edit self) { @draft = @level().letters }
+
+// Lets the bubble go among the pencilled letters. A refused move costs nothing.
+pub fn Game.release(edit self) {
+  claim succeeds == (old @stage() == :playing and is_legal(old @level(), old @draft))
+  claim if fails { identical(self, old self) }
+  claim if succeeds {
+    @route.moves() == old @route.moves() + 1 and @level().letters == old @draft
+  }
+
+  if @stage() != :playing { fail GameOver {} }
+  @route.add_move(@draft)
+}
+
+// Takes back the last move, and gives it back to the allowance.
+pub fn Game.undo(edit self) {
+  var route = copy @route
+  route.take_back()
+  self = Game { puzzle: @puzzle, draft: route.end().letters, route }
+}
