@@ -1,0 +1,16 @@
+.page {
+  display: flex;
+  flex-direction: column;
+  min-height: 100dvh;
+  color: var(--ink);
+  background: var(--wallpaper), var(--wall);
+  overflow-x: clip;
+}
+
+header { display: flex; align-items: center; justify-content: space-between; padding: 0.75rem 1.5rem 0 }
+h1 { margin: 0; font-size: 1.5rem; font-style: italic }
+main { display: flex; flex: 1; flex-direction: column }
+
+/* The drawing takes whatever height the bench leaves. */
+.wall { position: relative; flex: 1; min-height: 20rem }
+.wall > :global(svg) { position: absolute; inset: 0 }

@@ -1,0 +1,6 @@
+.scene { display: block; width: 100%; height: 100%; overflow: visible }
+
+.hanging { rotate: calc(var(--tilt) * 1deg); transition: rotate 0.9s var(--spring) }
+.shadow { fill: #3a24101f }
+
+.rope { fill: none; stroke: #8a6a42; stroke-width: 4; stroke-linejoin: round }

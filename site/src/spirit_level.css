@@ -1,0 +1,27 @@
+text { text-anchor: middle; font-weight: 700; user-select: none }
+
+.tile { transition: translate 0.55s ease-in-out }
+.edge { fill: var(--edge) }
+.face { fill: var(--face); stroke: var(--edge); stroke-width: 1.5 }
+.letter { fill: var(--lettering); font-family: var(--font-heading); font-size: 46px }
+.weight { fill: var(--lettering); font-size: 22px }
+
+.bubble { transition: translate 0.7s var(--spring) }
+.skin { animation: fidget 1.7s ease-in-out infinite }
+.skin circle { fill: #ffffffc4; stroke: #6f9a1c; stroke-width: 2.5 }
+.glint { fill: none; stroke: white; stroke-width: 5; stroke-linecap: round }
+.arrow { fill: none; stroke: #3d5a0c; stroke-width: 4.5; stroke-linecap: round; stroke-linejoin: round }
+.drift-left { --lean: -6px }
+.drift-stay { --lean: 0px }
+.drift-right { --lean: 6px }
+
+@keyframes fidget {
+  0%, 100% { scale: 0.97 1.03 }
+  50% { scale: 1.07 0.94; translate: var(--lean) }
+}
+
+.total { transition: translate 0.55s ease-in-out }
+.total text { fill: white; font-size: 32px }
+
+/* The weights hang straight down, however the shelf leans. */
+.plumb { rotate: calc(var(--tilt) * -1deg); transition: rotate 1.3s var(--spring) }
