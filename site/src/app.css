@@ -14,3 +14,13 @@ main { display: flex; flex: 1; flex-direction: column }
 /* The drawing takes whatever height the bench leaves. */
 .wall { position: relative; flex: 1; min-height: 20rem }
 .wall > :global(svg) { position: absolute; inset: 0 }
+
+.worktop {
+  display: grid;
+  grid-template-columns: minmax(0, 39rem);
+  gap: 0.75rem 2rem;
+  justify-content: center;
+  padding: 0.7rem 1.25rem 1.1rem;
+  border-top: 8px solid #8a5a30;
+  background: linear-gradient(#0000002e, transparent 14px), #3f2a1a;
+}

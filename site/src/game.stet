@@ -29,9 +29,14 @@ pub fn Game.stage(self) -> Stage {
   if @level().is_solved() { :solved } else if @moves_left() == 0 { :out_of_moves } else { :playing }
 }
 
-pub fn Game.changes(self) -> Int { count_changes(@level().letters, @draft) }
+pub fn Game.changed_places(self) -> List<Int> {
+  var places = List<Int>()
+  for at, letter in @level().letters {
+    if @draft[at] != letter { places.push(at) }
+  }
 
-pub fn Game.is_changed(self, at: Int) -> Bool { @draft[at] != @level().letters[at] }
+  places
+}
 
 pub fn Game.forecast(self) -> Forecast { forecast(@draft, @level().bubble) }
 
@@ -55,6 +60,13 @@ pub fn Game.erase(edit self, at: Int) {
 }
 
 pub fn Game.erase_all(edit self) { @draft = @level().letters }
+
+pub fn Game.can_release(self) -> Bool {
+  claim result == (@stage() == :playing and is_legal(@level(), @draft))
+
+  _ = @level().after_move(@draft) catch _ { return false }
+  @stage() == :playing
+}
 
 // Lets the bubble go among the pencilled letters. A refused move costs nothing.
 pub fn Game.release(edit self) {

@@ -1,6 +1,19 @@
 text { text-anchor: middle; font-weight: 700; user-select: none }
 
-.tile { transition: translate 0.55s ease-in-out }
+.tile { outline: none; cursor: pointer; transition: translate 0.55s ease-in-out }
+.cursor { fill: none; stroke-width: 7 }
+.tile:hover .cursor { stroke: #1457d655 }
+.tile.selected .cursor, .tile:focus-visible .cursor { stroke: #1457d6 }
+.block { animation: drop-in 0.22s ease-out }
+
+@keyframes drop-in {
+  from { translate: 0 -12px; scale: 1.08 }
+}
+
+.old rect { fill: var(--paper); stroke: #c9b283 }
+.old text { fill: var(--faded-ink); font-family: var(--font-heading); font-size: 24px }
+.old path { stroke: #c0391fb0; stroke-width: 2.5; stroke-linecap: round }
+
 .edge { fill: var(--edge) }
 .face { fill: var(--face); stroke: var(--edge); stroke-width: 1.5 }
 .letter { fill: var(--lettering); font-family: var(--font-heading); font-size: 46px }

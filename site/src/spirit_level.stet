@@ -1,6 +1,7 @@
 // The level itself: its body, the tiles and the bubble in its glass, and the totals that hang
 // below.
 import ./geometry { slot_width, slot_x, tile_x, vial_reach }
+import ./keys
 import ./letters { Letter, material_of, spell }
 import ./level { Drift }
 import ./session
@@ -23,7 +24,12 @@ pub view SpiritLevel() {
   />
   <Body reach={reach}/>
   for at, letter in session.game.draft key at {
-    <Tile letter={letter} x={tile_x(at, bubble, count)}/>
+    <Tile
+      at={at}
+      letter={letter}
+      was={session.game.level().letters[at]}
+      x={tile_x(at, bubble, count)}
+    />
   }
   <Bubble x={slot_x(bubble, count)} drift={forecast.drift}/>
 }
@@ -96,14 +102,39 @@ view CenterMark() {
   />
 }
 
-view Tile(letter: Letter, x: Int) {
+view Tile(at: Int, letter: Letter, was: Letter, x: Int) {
   material = material_of(letter)
+  is_selected = at == session.cursor and session.game.stage() == :playing
+  history = if letter == was { "" } else { ", was {spell([was])}" }
 
-  <g class="tile {material.name}" style.translate="{x}px">
-    <rect class="edge" x="-33" y="-38" width="66" height="83" rx="9"/>
-    <rect class="face" x="-33" y="-42" width="66" height="82" rx="9"/>
-    <text class="letter" y="4">{spell([letter])}</text>
-    <text class="weight" y="32">"{material.weight}"</text>
+  <g
+    id="tile-{at}"
+    class="tile {material.name}"
+    class.selected={is_selected}
+    style.translate="{x}px"
+    role="button"
+    tabindex={if at == session.cursor { 0 } else { -1 }}
+    aria-label="Tile {at + 1}: {spell([letter])}, weight {material.weight}{history}"
+    aria-pressed={is_selected}
+    on.click={session.select(at)}
+    on.keydown={keys.release_on_enter(event)}
+  >
+    <rect class="cursor" x="-37" y="-46" width="74" height="95" rx="12"/>
+    <g class="block" key={letter}>
+      <rect class="edge" x="-33" y="-38" width="66" height="83" rx="9"/>
+      <rect class="face" x="-33" y="-42" width="66" height="82" rx="9"/>
+      <text class="letter" y="4">{spell([letter])}</text>
+      <text class="weight" y="32">"{material.weight}"</text>
+    </g>
+    if letter != was { <OldLetter letter={was}/> }
+  </g>
+}
+
+view OldLetter(letter: Letter) {
+  <g class="old" transform="translate(0 -64) rotate(-5)">
+    <rect x="-19" y="-18" width="38" height="34" rx="4"/>
+    <text y="8">{spell([letter])}</text>
+    <path d="M-14 9L14 -10"/>
   </g>
 }
 

@@ -1,0 +1,84 @@
+// Where a move is put together: what it would do, and the letters to make it with.
+import icons { Icon }
+import ./letters { Letter, material_of, read_letters, spell }
+import ./session
+import ./wording
+import ./words { is_word }
+
+const key_rows =
+  ["qwertyuiop", "asdfghjkl", "zxcvbnm"].map(row => read_letters(row) else panic("not letters"))
+
+pub view Bench() {
+  <section class="bench" aria-label="Your move">
+    <p class="notice" class.complaint={session.complaint is not none} role="status">
+      {session.complaint else wording.advice(session.game.level())}
+    </p>
+    <Preview/>
+    <Keyboard/>
+  </section>
+}
+
+view Preview() {
+  forecast = session.game.forecast()
+  (left, right) = (session.game.draft[..forecast.bubble], session.game.draft[forecast.bubble..])
+
+  <div class="preview">
+    <div aria-live="polite" aria-atomic="true">
+      <p class="forecast">{wording.describe_forecast(forecast)}</p>
+      <p class="pieces"><Piece letters={left}/><span class="gap"></span><Piece letters={right}/></p>
+    </div>
+    <button class="release" class.ready={session.game.can_release()} on.click={session.release()}>
+      "Let it go"
+    </button>
+  </div>
+}
+
+view Piece(letters: [Letter]) {
+  is_known = is_word(letters)
+
+  <span class="piece" class.known={is_known}>
+    <b>
+      if letters.is_empty() { "nothing" } else { {spell(letters)} }
+    </b>
+    <Icon name={if is_known { icons.check } else { icons.x }}/>
+    <span class="sr-only">
+      if is_known { "is a word." } else { "isn't in the word list." }
+    </span>
+  </span>
+}
+
+// These keys are left out of the tab order, since anyone who's tabbing can type.
+view Keyboard() {
+  <div class="keyboard" role="group" aria-label="Letters">
+    for index, row in key_rows key index {
+      <div class="keys">
+        for letter in row { <Key letter={letter}/> }
+        if index == key_rows.size - 1 {
+          <button
+            class="plain key put-back"
+            tabindex="-1"
+            aria-label="Put a letter back"
+            disabled={session.game.changed_places().is_empty()}
+            on.click={session.put_back()}
+          >
+            <Icon name={icons.delete}/>
+          </button>
+        }
+      </div>
+    }
+  </div>
+}
+
+view Key(letter: Letter) {
+  material = material_of(letter)
+
+  <button
+    class="plain key {material.name}"
+    tabindex="-1"
+    aria-label="{spell([letter])}, weight {material.weight}"
+    on.click={session.tap_letter(letter)}
+  >
+    <b>{spell([letter])}</b>
+    <small>"{material.weight}"</small>
+  </button>
+}

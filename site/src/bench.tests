@@ -1,0 +1,68 @@
+import test_tabs { css, open_tab }
+import ./player { make_move, notice, tile, tiles, totals, write }
+
+with test_tabs
+
+test "tapped letters go on the chosen tile, and the totals and the preview follow" {
+  tab = open_tab("/")
+  expect tab.texts(css(".forecast")) == ["4 against 6, so the bubble will drift left and make"]
+  expect tab.texts(css(".piece b")) == ["TE", "APOT"] and tab.count(css(".piece.known")) == 0
+  tab.click(tile(2))
+  tab.click("X, weight 8")
+  expect tiles(tab) == "TEXPOT" and totals(tab) == "11 6"
+  expect tab.texts(css(".forecast")) == ["11 against 6, so the bubble will drift right and make"]
+  expect tab.texts(css(".piece b")) == ["TEXP", "OT"]
+  tab.click("G, weight 3")
+  expect tiles(tab) == "TEGPOT" and tab.texts(css(".old")) == ["A"]
+  expect tab.texts(css(".forecast")) == ["6 against 6, so the bubble will stay put between"]
+  expect tab.texts(css(".piece.known b")) == ["POT"] and tab.count(css(".release.ready")) == 0
+  tab.click(tile(0))
+  tab.click("L, weight 2")
+  expect tab.texts(css(".piece.known b")) == ["LEG", "POT"]
+    and tab.count(css(".release.ready")) == 1
+}
+
+test "a third change is refused, and changes can be put back" {
+  tab = open_tab("/")
+  write(tab, "bigs")
+  expect tiles(tab) == "BIAPOT"
+  expect notice(tab) == "A move changes two letters at most. Put one back first."
+  tab.press("backspace")
+  expect tiles(tab) == "BEAPOT" and tab.count(css(".complaint")) == 0
+  tab.press("left")
+  tab.press("left")
+  tab.press("shift+d")
+  expect tiles(tab) == "BEAPOD"
+  tab.click("Put a letter back")
+  expect tiles(tab) == "BEAPOT"
+  tab.press("escape")
+  expect tiles(tab) == "TEAPOT" and tab.is_disabled("Put a letter back")
+}
+
+test "keys that aren't letters, and the browser's shortcuts, leave the tiles alone" {
+  tab = open_tab("/")
+  for key in ["1", "é", "space", "ctrl+c", "alt+d", "f2", "backspace"] { tab.press(key) }
+  expect tiles(tab) == "TEAPOT"
+}
+
+test "a refused move says which piece isn't a word" {
+  tab = open_tab("/")
+  tab.press("enter")
+  expect notice(tab) == "Neither TE nor APOT is in the word list."
+  make_move(tab, "teg")
+  expect notice(tab) == "TEG isn't in the word list." and tiles(tab) == "TEGPOT"
+  make_move(tab, "teaaot")
+  expect notice(tab) == "AOT isn't in the word list."
+}
+
+test "a move carries the bubble past a letter, and the sides are weighed again" {
+  tab = open_tab("/")
+  write(tab, "tos")
+  expect totals(tab) == "5 6"
+  tab.click("Let it go")
+  expect totals(tab) == "3 8" and tab.count(css(".old")) == 0
+  expect notice(tab) == "The bubble needs to go right, so the right side has to be the lighter one."
+  make_move(tab, "my")
+  tab.press("enter")
+  expect notice(tab) == "On a tie the bubble stays put, so change a letter first."
+}

@@ -1,0 +1,40 @@
+// What the page says about a game.
+import ./game { Game }
+import ./letters { Letter, spell }
+import ./level { Forecast, Level }
+import ./words { is_word, longest_word }
+
+pub fn describe_forecast(forecast: Forecast) -> Text {
+  (left, right) = (forecast.left_weight, forecast.right_weight)
+  match forecast.drift {
+    :left => "{left} against {right}, so the bubble will drift left and make"
+    :stay => "{left} against {right}, so the bubble will stay put between"
+    :right => "{left} against {right}, so the bubble will drift right and make"
+  }
+}
+
+// Says what would bring the bubble closer to a win.
+pub fn advice(level: Level) -> Text {
+  if level.bubble == level.center() {
+    "The bubble is on the mark. Change up to two letters so that both words weigh the same."
+  } else if level.bubble < level.center() {
+    "The bubble needs to go right, so the right side has to be the lighter one."
+  } else {
+    "The bubble needs to go left, so the left side has to be the lighter one."
+  }
+}
+
+// Says why the pencilled letters don't split into two words.
+pub fn describe_bad_split(game: Game) -> Text {
+  bubble = game.forecast().bubble
+  (left, right) = (game.draft[..bubble], game.draft[bubble..])
+  if left.is_empty() or right.is_empty() {
+    "The bubble would drift off the end, and it needs a word on each side."
+  } else if max(left.size, right.size) > longest_word {
+    "The word list stops at {longest_word} letters, so the bubble can't drift that far."
+  } else if not is_word(left) and not is_word(right) {
+    "Neither {spell(left)} nor {spell(right)} is in the word list."
+  } else {
+    "{spell(if is_word(left) { right } else { left })} isn't in the word list."
+  }
+}

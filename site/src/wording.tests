@@ -1,0 +1,13 @@
+import ./helpers { level_of, puzzle_of, row }
+
+fn complaint(solution: Str, letters: Str) -> Text {
+  var game = Game(puzzle_of(solution))
+  for at, letter in row(letters) { expect game.pencil(at, letter) }
+  describe_bad_split(game)
+}
+
+expect complaint("jack planes, jacks lakes, packs wakes", "lace")
+  == "The word list stops at 6 letters, so the bubble can't drift that far."
+
+expect advice(level_of("spare key")).starts_with("The bubble needs to go left, so the left side")
+expect advice(level_of("tea pot")).starts_with("The bubble is on the mark.")
