@@ -11,6 +11,9 @@
   --spring: cubic-bezier(0.3, 1.5, 0.5, 1);
 }
 
+h1, h2, h3 { font-family: var(--font-heading); font-weight: 700 }
+button { align-items: center }
+
 /* Tiles and keys take their colors from what they're made of. */
 .cork { --face: #fbf1d9; --edge: #c9b283; --lettering: #2b2118 }
 .pine { --face: #efc58a; --edge: #b98a48; --lettering: #2b2118 }

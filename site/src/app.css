@@ -18,9 +18,22 @@ main { display: flex; flex: 1; flex-direction: column }
 .worktop {
   display: grid;
   grid-template-columns: minmax(0, 39rem);
-  gap: 0.75rem 2rem;
+  gap: 0.9rem 1.5rem;
   justify-content: center;
   padding: 0.7rem 1.25rem 1.1rem;
   border-top: 8px solid #8a5a30;
   background: linear-gradient(#0000002e, transparent 14px), #3f2a1a;
+}
+
+@media (width >= 64rem) {
+  .worktop { grid-template-columns: 15rem minmax(0, 39rem) 15rem }
+  .worktop > :global(.ticket) { order: -1 }
+  .worktop > :global(:is(.ticket, .tools)) { align-self: center }
+}
+
+@media (width < 36rem) {
+  header { padding: 0.5rem 0.5rem 0 0.75rem }
+  h1 { font-size: 1.1rem }
+  .wall { min-height: 72vw }
+  .worktop { padding-inline: 0.5rem }
 }

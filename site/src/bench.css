@@ -1,4 +1,5 @@
-.bench { display: grid; gap: 0.6rem; align-content: start }
+/* The height is the same with a keyboard or an ending, so that the shelf above doesn't jump. */
+.bench { display: grid; grid-template-columns: minmax(0, 1fr); gap: 0.6rem; min-height: 15.6rem }
 p { margin: 0 }
 
 .notice {
@@ -75,6 +76,7 @@ p { margin: 0 }
 .put-back:disabled { opacity: 0.45 }
 
 @media (width < 36rem) {
+  .bench { min-height: 17.5rem }
   .notice { min-height: 2.3rem; font-size: 0.9rem }
   .preview { gap: 0.4rem; padding: 0.5rem 0.6rem }
   .forecast { font-size: 0.75rem }

@@ -1,5 +1,6 @@
 // Where a move is put together: what it would do, and the letters to make it with.
 import icons { Icon }
+import ./ending { OutOfMoves, Solved }
 import ./letters { Letter, material_of, read_letters, spell }
 import ./session
 import ./wording
@@ -10,12 +11,20 @@ const key_rows =
 
 pub view Bench() {
   <section class="bench" aria-label="Your move">
-    <p class="notice" class.complaint={session.complaint is not none} role="status">
-      {session.complaint else wording.advice(session.game.level())}
-    </p>
-    <Preview/>
-    <Keyboard/>
+    match session.game.stage() {
+      :playing => <NextMove/>
+      :solved => <Solved/>
+      :out_of_moves => <OutOfMoves/>
+    }
   </section>
+}
+
+view NextMove() {
+  <p class="notice" class.complaint={session.complaint is not none} role="status">
+    {session.complaint else wording.advice(session.game.level())}
+  </p>
+  <Preview/>
+  <Keyboard/>
 }
 
 view Preview() {

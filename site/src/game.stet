@@ -4,6 +4,8 @@ import ./level { Forecast, Level, forecast, is_legal, most_changes }
 import ./puzzle { Puzzle }
 import ./route { Route }
 
+pub const most_stars = 3
+
 pub type Stage = playing | solved | out_of_moves
 pub type GameOver {}
 
@@ -27,6 +29,10 @@ pub fn Game.moves_left(self) -> Int { @puzzle.allowance - @route.moves() }
 
 pub fn Game.stage(self) -> Stage {
   if @level().is_solved() { :solved } else if @moves_left() == 0 { :out_of_moves } else { :playing }
+}
+
+pub fn Game.stars(self) -> Int {
+  if @stage() != :solved { 0 } else if @route.moves() <= @puzzle.par() { most_stars } else { 2 }
 }
 
 pub fn Game.changed_places(self) -> List<Int> {

@@ -4,11 +4,12 @@ import widgets/shortcuts { Command }
 import ./letters { read_letters }
 import ./session
 
-pub type Shortcut = put_back | put_all_back
+pub type Shortcut = put_back | put_all_back | undo
 
 pub const commands: List<Command<Shortcut>> = [
   Command { id: :put_back, label: "Put a letter back", keys: "backspace" },
   Command { id: :put_all_back, label: "Put both letters back", keys: "escape" },
+  Command { id: :undo, label: "Undo a move", keys: "mod+z" },
 ]
 
 var listener = shortcuts.Listener()
@@ -46,5 +47,6 @@ fn run(shortcut: Shortcut) {
   match shortcut {
     :put_back => session.put_back()
     :put_all_back => session.put_all_back()
+    :undo => session.undo()
   }
 }

@@ -21,6 +21,10 @@ pub fn material_of(letter: Letter) -> Material {
   }
 }
 
+pub fn letters_made_of(material: Material) -> List<Letter> {
+  List.filled_by(26, at => Letter('a' + at)).filter(letter => material_of(letter) == material)
+}
+
 pub fn weight_of(letter: Letter) -> Int {
   claim result > 0
 

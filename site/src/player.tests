@@ -19,3 +19,7 @@ pub fn make_move(tab: BrowserTab, letters: Str) {
   write(tab, letters)
   tab.press("enter")
 }
+
+pub fn ticket(tab: BrowserTab) -> List<Text> { tab.texts(css(".ticket .words")) }
+
+pub fn moves_left(tab: BrowserTab) -> Text { tab.texts(css(".allowance b")).join("") }

@@ -5,8 +5,10 @@ import ./letters { Letter }
 import ./level { Refusal }
 import ./wording
 
-pub var room = shelves[0].room
+pub var shelf_number = 0
 pub var game = Game(shelves[0].puzzle)
+pub live room = shelves[@shelf_number].room
+pub live can_undo = @game.route.moves() > 0 and @game.stage() != :solved
 
 // The tile that the next letter goes on.
 pub var cursor = 0
@@ -67,5 +69,25 @@ pub fn release() {
     }
   }
 
+  if @game.stage() == :playing { select(@cursor) }
+}
+
+pub fn undo() {
+  if not @can_undo { return }
+  @game.undo()
+  @complaint = none
   select(@cursor)
+}
+
+pub fn start_over() { begin(Game(@game.puzzle)) }
+
+pub fn open_next() {
+  @shelf_number = (@shelf_number + 1) % shelves.size
+  begin(Game(shelves[@shelf_number].puzzle))
+}
+
+fn begin(fresh: Game) {
+  @game = fresh
+  @complaint = none
+  select(0)
 }

@@ -1,6 +1,6 @@
 // What the page says about a game.
 import ./game { Game }
-import ./letters { Letter, spell }
+import ./letters { spell, total_weight }
 import ./level { Forecast, Level }
 import ./words { is_word, longest_word }
 
@@ -37,4 +37,14 @@ pub fn describe_bad_split(game: Game) -> Text {
   } else {
     "{spell(if is_word(left) { right } else { left })} isn't in the word list."
   }
+}
+
+// Sums up a solved game.
+pub fn verdict(game: Game) -> Text {
+  level = game.level()
+  (left, right) = (level.letters[..level.bubble], level.letters[level.bubble..])
+  over = game.route.moves() - game.puzzle.par()
+  score = if over > 0 { "{over} over par" } else { "right on par" }
+  "{spell(left)} and {spell(right)} weigh {total_weight(left)} each. "
+    + "You took {game.route.moves().with_noun("move", "moves")}, {score}."
 }

@@ -1,0 +1,46 @@
+// What takes the keyboard's place once a game has stopped.
+import ./session
+import ./stars { Stars }
+import ./wording
+
+pub view Solved() {
+  game = session.game
+
+  <div class="ending">
+    <span class="award"><Stars count={game.stars()}/></span>
+    <div role="status">
+      <h2>"Dead level!"</h2>
+      <p class="verdict">{wording.verdict(game)}</p>
+    </div>
+    <p class="par-route">
+      "The carpenter's way: "
+      <span>
+        {game.puzzle.solution.levels.map(level => level.text().replace(" ", "\u{a0}")).join(" → ")}
+      </span>
+    </p>
+    <div class="row">
+      <button on.click={session.start_over()}>"Play again"</button>
+      <MainButton on.click={session.open_next()}>"Next shelf"</MainButton>
+    </div>
+  </div>
+}
+
+pub view OutOfMoves() {
+  <div class="ending">
+    <div role="status">
+      <h2>"Out of moves"</h2>
+      <p class="verdict">"The shelf is still crooked. Undoing a move gives it back."</p>
+    </div>
+    <div class="row">
+      <button on.click={session.start_over()}>"Start from the top"</button>
+      <MainButton on.click={session.undo()}>"Undo the last move"</MainButton>
+    </div>
+  </div>
+}
+
+// The Enter that made the last move may still be held down, and mustn't press this as well.
+view MainButton(children: view(), ...button) {
+  <button class="primary" autofocus on.keydown={if event.repeat { event.prevent_default() }} ...>
+    children()
+  </button>
+}
