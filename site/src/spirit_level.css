@@ -33,6 +33,16 @@ text { text-anchor: middle; font-weight: 700; user-select: none }
   50% { scale: 1.07 0.94; translate: var(--lean) }
 }
 
+.ripple { fill: none; stroke: white; stroke-width: 5; opacity: 0 }
+.at-rest .skin { animation: none }
+.at-rest .skin circle { fill: white }
+.at-rest .ripple { animation: ripple 1.1s ease-out 2 }
+
+@keyframes ripple {
+  from { opacity: 1 }
+  to { scale: 4.5; stroke-width: 0.5 }
+}
+
 .total { transition: translate 0.55s ease-in-out }
 .total text { fill: white; font-size: 32px }
 

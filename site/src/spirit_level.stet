@@ -145,7 +145,13 @@ table arrow(drift: Drift) -> Literal {
 }
 
 view Bubble(x: Int, drift: Drift) {
-  <g class="bubble drift-{drift.name}" style.translate="{x}px" aria-hidden="true">
+  <g
+    class="bubble drift-{drift.name}"
+    class.at-rest={session.game.stage() == :solved}
+    style.translate="{x}px"
+    aria-hidden="true"
+  >
+    <circle class="ripple" r="30"/>
     <g class="skin">
       <circle r="30"/>
       <path class="glint" d="M-20 -9A22 22 0 0 1 -7 -21"/>
