@@ -20,8 +20,12 @@ pub view Bench() {
 }
 
 view NextMove() {
+  level = session.game.level()
+  guidance =
+    session.suggestion.map(next => wording.describe_hint(level, next)) else wording.advice(level)
+
   <p class="notice" class.complaint={session.complaint is not none} role="status">
-    {session.complaint else wording.advice(session.game.level())}
+    {session.complaint else guidance}
   </p>
   <Preview/>
   <Keyboard/>
@@ -67,7 +71,7 @@ view Keyboard() {
             class="plain key put-back"
             tabindex="-1"
             aria-label="Put a letter back"
-            disabled={session.game.changed_places().is_empty()}
+            disabled={session.game.pencilled_places().is_empty()}
             on.click={session.put_back()}
           >
             <Icon name={icons.delete}/>

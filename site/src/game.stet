@@ -1,5 +1,5 @@
 // One attempt at a puzzle: the moves made so far, and the letters pencilled in for the next.
-import ./letters { Letter, count_changes }
+import ./letters { Letter, changed_places, count_changes }
 import ./level { Forecast, Level, forecast, is_legal, most_changes }
 import ./puzzle { Puzzle }
 import ./route { Route }
@@ -13,6 +13,7 @@ pub type Game {
   pub readonly puzzle: Puzzle,
   pub readonly route: Route,
   pub readonly draft: List<Letter>,
+  pub is_helped: Bool = false,
 }
   claim @route.start() == @puzzle.start()
   claim @route.moves() <= @puzzle.allowance
@@ -31,18 +32,13 @@ pub fn Game.stage(self) -> Stage {
   if @level().is_solved() { :solved } else if @moves_left() == 0 { :out_of_moves } else { :playing }
 }
 
+// There's a star for straightening the shelf, one for making par, and one for needing no hint.
 pub fn Game.stars(self) -> Int {
-  if @stage() != :solved { 0 } else if @route.moves() <= @puzzle.par() { most_stars } else { 2 }
+  if @stage() != :solved { return 0 }
+  [true, @route.moves() <= @puzzle.par(), not @is_helped].count(is_earned => is_earned)
 }
 
-pub fn Game.changed_places(self) -> List<Int> {
-  var places = List<Int>()
-  for at, letter in @level().letters {
-    if @draft[at] != letter { places.push(at) }
-  }
-
-  places
-}
+pub fn Game.pencilled_places(self) -> List<Int> { changed_places(@level().letters, @draft) }
 
 pub fn Game.forecast(self) -> Forecast { forecast(@draft, @level().bubble) }
 
@@ -67,6 +63,14 @@ pub fn Game.erase(edit self, at: Int) {
 
 pub fn Game.erase_all(edit self) { @draft = @level().letters }
 
+// Pencils in a whole row in place of what's there, as far as a move may change it.
+pub fn Game.pencil_row(edit self, letters: [Letter]) {
+  require letters.size == @draft.size
+
+  @erase_all()
+  for at, letter in letters { _ = @pencil(at, letter) }
+}
+
 pub fn Game.can_release(self) -> Bool {
   claim result == (@stage() == :playing and is_legal(@level(), @draft))
 
@@ -90,5 +94,10 @@ pub fn Game.release(edit self) {
 pub fn Game.undo(edit self) {
   var route = copy @route
   route.take_back()
-  self = Game { puzzle: @puzzle, draft: route.end().letters, route }
+  self = Game { ..self, draft: route.end().letters, route }
+}
+
+// A hint is held against the player until they've finished, and not just until they restart.
+pub fn Game.restarted(self) -> Game {
+  Game { ..Game(@puzzle), is_helped: @is_helped and @stage() != :solved }
 }

@@ -8,7 +8,7 @@ test "a third change is refused until another is erased" {
   expect game.pencil(0, 's') and game.pencil(3, 'h')
   expect not game.pencil(5, 'p')
   expect game.pencil(3, 'd') and game.pencil(5, 't')
-  expect game.draft == row("seadot") and game.changed_places() == [0, 3]
+  expect game.draft == row("seadot") and game.pencilled_places() == [0, 3]
   game.erase(0)
   expect game.pencil(5, 'g')
   expect game.draft == row("teadog")

@@ -4,12 +4,13 @@ import widgets/shortcuts { Command }
 import ./letters { read_letters }
 import ./session
 
-pub type Shortcut = put_back | put_all_back | undo
+pub type Shortcut = put_back | put_all_back | undo | hint
 
 pub const commands: List<Command<Shortcut>> = [
   Command { id: :put_back, label: "Put a letter back", keys: "backspace" },
   Command { id: :put_all_back, label: "Put both letters back", keys: "escape" },
   Command { id: :undo, label: "Undo a move", keys: "mod+z" },
+  Command { id: :hint, label: "Take a hint", keys: "?" },
 ]
 
 var listener = shortcuts.Listener()
@@ -48,5 +49,6 @@ fn run(shortcut: Shortcut) {
     :put_back => session.put_back()
     :put_all_back => session.put_all_back()
     :undo => session.undo()
+    :hint => session.give_hint()
   }
 }

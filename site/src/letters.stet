@@ -46,6 +46,12 @@ pub fn count_changes(before: [Letter], after: [Letter]) -> Int {
   changes
 }
 
+pub fn changed_places(before: [Letter], after: [Letter]) -> List<Int> {
+  require before.size == after.size
+
+  List.filled_by(before.size, at => at).filter(at => before[at] != after[at])
+}
+
 // Reads letters in either case. It's none if the text has anything else in it.
 pub fn read_letters(text: Str) -> List<Letter>? {
   var letters = List<Letter>()

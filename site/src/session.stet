@@ -1,8 +1,9 @@
 // What the player is doing now, and everything that they can do about it.
 import ./game { Game }
+import ./hint { way_to_win }
 import ./house { shelves }
-import ./letters { Letter }
-import ./level { Refusal }
+import ./letters { Letter, changed_places }
+import ./level { Level, Refusal }
 import ./wording
 
 pub var shelf_number = 0
@@ -15,6 +16,12 @@ pub var cursor = 0
 
 // Why the last thing that the player tried was refused.
 pub var complaint: Text? = none
+
+// Where the next move leads, if the player has asked for a hint.
+pub var suggestion: Level? = none
+
+pub live marked_tiles =
+  @suggestion.map(next => changed_places(@game.level().letters, next.letters)) else []
 
 pub fn select(at: Int) {
   @cursor = at
@@ -46,7 +53,7 @@ fn pencil(letter: Letter) -> Bool {
 
 // Puts back the letter at the cursor, or else the nearest one before it, or else the last one.
 pub fn put_back() {
-  changed = @game.changed_places()
+  changed = @game.pencilled_places()
   at = (changed.last_where(place => place <= @cursor) else changed.last()) else return
   @game.erase(at)
   @complaint = none
@@ -60,26 +67,41 @@ pub fn put_all_back() {
 
 pub fn release() {
   if @game.stage() != :playing { return }
-  @complaint = none
   @game.release() catch Refusal(reason) {
-    @complaint = if reason is :nothing_happens {
-      "On a tie the bubble stays put, so change a letter first."
-    } else {
-      wording.describe_bad_split(@game)
-    }
+    @complaint = wording.describe_refusal(reason, @game)
+    select(@cursor)
+    return
   }
 
-  if @game.stage() == :playing { select(@cursor) }
+  start_turn()
 }
 
 pub fn undo() {
   if not @can_undo { return }
   @game.undo()
+  start_turn()
+}
+
+// The first press marks the tiles to change, and the second pencils the letters in.
+pub fn give_hint() {
+  if @game.stage() != :playing { return }
   @complaint = none
+  if @suggestion is some(next) {
+    @game.pencil_row(next.letters)
+  } else if way_to_win(@game) is some(route) {
+    @game.is_helped = true
+    @game.erase_all()
+    @suggestion = route.levels[1]
+    @cursor = @marked_tiles.first() else @cursor
+  } else {
+    @complaint =
+      "It can't be done from here in {@game.moves_left().with_noun("move", "moves")}. Try Undo."
+  }
+
   select(@cursor)
 }
 
-pub fn start_over() { begin(Game(@game.puzzle)) }
+pub fn start_over() { begin(@game.restarted()) }
 
 pub fn open_next() {
   @shelf_number = (@shelf_number + 1) % shelves.size
@@ -88,6 +110,12 @@ pub fn open_next() {
 
 fn begin(fresh: Game) {
   @game = fresh
+  @cursor = 0
+  start_turn()
+}
+
+fn start_turn() {
   @complaint = none
-  select(0)
+  @suggestion = none
+  if @game.stage() == :playing { select(@cursor) }
 }

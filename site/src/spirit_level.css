@@ -10,6 +10,12 @@ text { text-anchor: middle; font-weight: 700; user-select: none }
   from { translate: 0 -12px; scale: 1.08 }
 }
 
+.pointer { fill: #ff5fa2; stroke: white; stroke-width: 3; stroke-linejoin: round; animation: nudge 0.6s infinite alternate }
+
+@keyframes nudge {
+  to { translate: 0 -5px }
+}
+
 .old rect { fill: var(--paper); stroke: #c9b283 }
 .old text { fill: var(--faded-ink); font-family: var(--font-heading); font-size: 24px }
 .old path { stroke: #c0391fb0; stroke-width: 2.5; stroke-linecap: round }

@@ -106,6 +106,7 @@ view Tile(at: Int, letter: Letter, was: Letter, x: Int) {
   material = material_of(letter)
   is_selected = at == session.cursor and session.game.stage() == :playing
   history = if letter == was { "" } else { ", was {spell([was])}" }
+  hint = if session.marked_tiles.has(at) { ", marked by the hint" } else { "" }
 
   <g
     id="tile-{at}"
@@ -114,7 +115,7 @@ view Tile(at: Int, letter: Letter, was: Letter, x: Int) {
     style.translate="{x}px"
     role="button"
     tabindex={if at == session.cursor { 0 } else { -1 }}
-    aria-label="Tile {at + 1}: {spell([letter])}, weight {material.weight}{history}"
+    aria-label="Tile {at + 1}: {spell([letter])}, weight {material.weight}{history}{hint}"
     aria-pressed={is_selected}
     on.click={session.select(at)}
     on.keydown={keys.release_on_enter(event)}
@@ -126,6 +127,7 @@ view Tile(at: Int, letter: Letter, was: Letter, x: Int) {
       <text class="letter" y="4">{spell([letter])}</text>
       <text class="weight" y="32">"{material.weight}"</text>
     </g>
+    if session.marked_tiles.has(at) { <path class="pointer" d="M0 46L15 68H-15Z"/> }
     if letter != was { <OldLetter letter={was}/> }
   </g>
 }

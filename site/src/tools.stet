@@ -6,6 +6,10 @@ import ./session
 pub view Tools() {
   <section class="tools" aria-label="Tools">
     <div class="buttons">
+      <button disabled={session.game.stage() != :playing} on.click={session.give_hint()}>
+        <Icon name={icons.lightbulb}/>
+        if session.suggestion is none { "Hint" } else { "Show me" }
+      </button>
       <button disabled={not session.can_undo} on.click={session.undo()}>
         <Icon name={icons.undo_2}/>"Undo"
       </button>

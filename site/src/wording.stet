@@ -1,7 +1,7 @@
 // What the page says about a game.
 import ./game { Game }
-import ./letters { spell, total_weight }
-import ./level { Forecast, Level }
+import ./letters { count_changes, spell, total_weight }
+import ./level { Forecast, Level, Refusal }
 import ./words { is_word, longest_word }
 
 pub fn describe_forecast(forecast: Forecast) -> Text {
@@ -24,8 +24,12 @@ pub fn advice(level: Level) -> Text {
   }
 }
 
-// Says why the pencilled letters don't split into two words.
-pub fn describe_bad_split(game: Game) -> Text {
+// Says why the pencilled letters don't make a move.
+pub fn describe_refusal(reason: Refusal, game: Game) -> Text {
+  if reason is :nothing_happens {
+    return "On a tie the bubble stays put, so change a letter first."
+  }
+
   bubble = game.forecast().bubble
   (left, right) = (game.draft[..bubble], game.draft[bubble..])
   if left.is_empty() or right.is_empty() {
@@ -39,12 +43,28 @@ pub fn describe_bad_split(game: Game) -> Text {
   }
 }
 
+// Says what the next move does, without giving its letters away.
+pub fn describe_hint(from: Level, to: Level) -> Text {
+  change = match count_changes(from.letters, to.letters) {
+    0 => "Change nothing at all"
+    1 => "Change the marked letter"
+    else => "Change the two marked letters"
+  }
+
+  if to.bubble == from.bubble {
+    "{change} to make a tie."
+  } else {
+    "{change}, and let the bubble drift {if to.bubble < from.bubble { "left" } else { "right" }}."
+  }
+}
+
 // Sums up a solved game.
 pub fn verdict(game: Game) -> Text {
   level = game.level()
   (left, right) = (level.letters[..level.bubble], level.letters[level.bubble..])
   over = game.route.moves() - game.puzzle.par()
   score = if over > 0 { "{over} over par" } else { "right on par" }
+  help = if game.is_helped { ", with a hint" } else { "" }
   "{spell(left)} and {spell(right)} weigh {total_weight(left)} each. "
-    + "You took {game.route.moves().with_noun("move", "moves")}, {score}."
+    + "You took {game.route.moves().with_noun("move", "moves")}, {score}{help}."
 }

@@ -3,7 +3,7 @@ import ./helpers { level_of, puzzle_of, row }
 fn complaint(solution: Str, letters: Str) -> Text {
   var game = Game(puzzle_of(solution))
   for at, letter in row(letters) { expect game.pencil(at, letter) }
-  describe_bad_split(game)
+  describe_refusal(:not_words, game)
 }
 
 expect complaint("jack planes, jacks lakes, packs wakes", "lace")

@@ -1,0 +1,56 @@
+import test_tabs { css, open_tab, role }
+import ./house { shelves }
+import ./player { make_move, notice, ticket, tiles, write }
+
+test "following the hints straightens every shelf at par" {
+  for shelf in shelves {
+    var game = Game(shelf.puzzle)
+    while game.stage() == :playing {
+      game.pencil_row((way_to_win(game) else panic("no hint")).levels[1].letters)
+      game.release()
+    }
+
+    expect game.stage() == :solved and game.route.moves() == shelf.puzzle.par()
+  }
+}
+
+test "a hint marks the tiles, then pencils them in, and costs a star" with test_tabs {
+  tab = open_tab("/")
+  write(tab, "z")
+  tab.click("Hint")
+  expect notice(tab) == "Change the two marked letters to make a tie." and tiles(tab) == "TEAPOT"
+  expect tab.count(css(".pointer")) == 2
+    and tab.count(css("#tile-3 .pointer, #tile-4 .pointer")) == 2
+  write(tab, "z")
+  tab.click("Show me")
+  expect tiles(tab) == "TEAEAT"
+  tab.press("enter")
+  expect tab.texts(css(".verdict"))
+    == ["TEA and EAT weigh 4 each. You took 1 move, right on par, with a hint."]
+  expect tab.is_visible(role(:img, "2 of 3 stars")) and tab.count(css(".pointer")) == 0
+  tab.click("Play again")
+  make_move(tab, "tip")
+  expect tab.is_visible(role(:img, "3 of 3 stars"))
+}
+
+test "a hint starts from where the player is, and restarting doesn't wipe it" with test_tabs {
+  tab = open_tab("/")
+  make_move(tab, "tos")
+  tab.press("?")
+  expect notice(tab) == "Change the two marked letters, and let the bubble drift right."
+  tab.click("Restart")
+  expect tab.count(css(".pointer")) == 0
+  make_move(tab, "tip")
+  expect tab.is_visible(role(:img, "2 of 3 stars"))
+}
+
+test "a hint says when it's too late, and that costs nothing" with test_tabs {
+  tab = open_tab("/")
+  for letters in ["tos", "my"] { make_move(tab, letters) }
+  tab.click("Hint")
+  expect notice(tab) == "It can't be done from here in 1 move. Try Undo."
+  tab.click("Undo")
+  tab.click("Undo")
+  make_move(tab, "tip")
+  expect ticket(tab) == ["TEA POT", "TIP POT"] and tab.is_visible(role(:img, "3 of 3 stars"))
+}
