@@ -1,4 +1,5 @@
-import test_tabs { css, open_tab }
+import test_tabs { css, open_blank_tab, open_tab, role }
+import ./player { make_move, moves_left, ticket }
 
 with test_tabs
 
@@ -7,4 +8,35 @@ test "the first shelf shows its letters, their weights and each side's total" {
   expect tab.texts(css(".tile .letter")) == ["T", "E", "A", "P", "O", "T"]
   expect tab.texts(css(".tile .weight")) == ["2", "1", "1", "3", "1", "2"]
   expect tab.texts(css(".total.left")) == ["4"] and tab.texts(css(".total.right")) == ["6"]
+}
+
+test "a reload keeps the shelf, its moves and the hint that was taken" {
+  tab = open_tab("/")
+  make_move(tab, "tip")
+  tab.click("Next shelf")
+  make_move(tab, "jamsb")
+  tab.click("Hint")
+  tab.reload()
+  expect ticket(tab) == ["JAM SPOON", "JAMS BOON"] and moves_left(tab) == "3 moves left"
+  make_move(tab, "jamsbody")
+  expect tab.is_visible(role(:img, "2 of 3 stars"))
+}
+
+test "the game starts afresh if what's saved can't be read" {
+  tab = open_blank_tab()
+  tab.store(
+    :local,
+    "progress",
+    each("junk", `{"records":{"TEA POT":{"stars":9}}}`, `{"bookmark":"NO SUCH"}`),
+  )
+  tab.visit("/")
+  expect ticket(tab) == ["TEA POT"]
+}
+
+test "the game goes on when nothing can be saved" {
+  tab = open_tab("/")
+  tab.set_storage_full(true)
+  make_move(tab, "tip")
+  tab.click("Next shelf")
+  expect ticket(tab) == ["JAM SPOON"]
 }

@@ -34,6 +34,8 @@ pub fn Game.stage(self) -> Stage {
 
 // There's a star for straightening the shelf, one for making par, and one for needing no hint.
 pub fn Game.stars(self) -> Int {
+  claim 0 <= result <= most_stars and (result > 0) == @level().is_solved()
+
   if @stage() != :solved { return 0 }
   [true, @route.moves() <= @puzzle.par(), not @is_helped].count(is_earned => is_earned)
 }

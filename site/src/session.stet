@@ -1,13 +1,18 @@
 // What the player is doing now, and everything that they can do about it.
+import storage
 import ./game { Game }
 import ./hint { way_to_win }
 import ./house { shelves }
 import ./letters { Letter, changed_places }
 import ./level { Level, Refusal }
+import ./progress { Progress }
 import ./wording
 
-pub var shelf_number = 0
-pub var game = Game(shelves[0].puzzle)
+live saved = storage.slot("progress", Progress())
+pub live progress = @saved.value
+
+pub var shelf_number = shelves.find_where(shelf => shelf.puzzle.name() == @progress.bookmark) else 0
+pub var game = @progress.resume(shelves[@shelf_number].puzzle)
 pub live room = shelves[@shelf_number].room
 pub live can_undo = @game.route.moves() > 0 and @game.stage() != :solved
 
@@ -90,6 +95,7 @@ pub fn give_hint() {
     @game.pencil_row(next.letters)
   } else if way_to_win(@game) is some(route) {
     @game.is_helped = true
+    save()
     @game.erase_all()
     @suggestion = route.levels[1]
     @cursor = @marked_tiles.first() else @cursor
@@ -103,9 +109,13 @@ pub fn give_hint() {
 
 pub fn start_over() { begin(@game.restarted()) }
 
+pub fn open(number: Int) {
+  @shelf_number = number
+  begin(@progress.resume(shelves[number].puzzle))
+}
+
 pub fn open_next() {
-  @shelf_number = (@shelf_number + 1) % shelves.size
-  begin(Game(shelves[@shelf_number].puzzle))
+  if @progress.next_crooked(@shelf_number + 1) is some(number) { open(number) }
 }
 
 fn begin(fresh: Game) {
@@ -117,5 +127,11 @@ fn begin(fresh: Game) {
 fn start_turn() {
   @complaint = none
   @suggestion = none
+  save()
   if @game.stage() == :playing { select(@cursor) }
+}
+
+fn save() {
+  latest = @game
+  @saved.change(it => it.note(latest))
 }

@@ -1,0 +1,45 @@
+import ./helpers { play }
+
+fn won(number: Int) -> Game {
+  var game = Game(shelves[number].puzzle)
+  for level in shelves[number].puzzle.solution.levels[1..] {
+    game.pencil_row(level.letters)
+    game.release()
+  }
+
+  game
+}
+
+test "the best stars are kept, along with the latest attempt" {
+  var progress = Progress(), game = won(0).restarted()
+  progress.note(won(0))
+  play(edit game, "tospot")
+  game.is_helped = true
+  progress.note(game)
+  expect progress.stars("TEA POT") == 3 and progress.house_stars() == 3
+  expect progress.resume(shelves[0].puzzle) == game
+  expect progress.resume(shelves[1].puzzle) == Game(shelves[1].puzzle)
+}
+
+test "saved moves that break the rules are dropped" {
+  route = each(
+    "",
+    "TEA POT, JAR TAX",
+    "TO SPOT, JOT POT",
+    "TEA POT, TIP POT, TOP POT",
+    "TEA POT, TO SPOT, MY SPOT, MY SHOT, MY SPOT",
+  )
+
+  var progress = Progress()
+  progress.records["TEA POT"] = Record { stars: 0, route, is_helped: false }
+  expect progress.resume(shelves[0].puzzle) == Game(shelves[0].puzzle)
+}
+
+test "the next crooked shelf skips the straight ones, and wraps round" {
+  var progress = Progress()
+  for number in [0, 2, 23] { progress.note(won(number)) }
+  expect progress.next_crooked(2) == 3 and progress.next_crooked(23) == 1
+  for number in 0..24 { progress.note(won(number)) }
+  expect progress.next_crooked(5) is none
+  expect progress.straight_shelves() == 24 and progress.house_stars() == 72
+}
