@@ -7,8 +7,6 @@
   overflow-x: clip;
 }
 
-header { display: flex; align-items: center; justify-content: space-between; padding: 0.75rem 1.5rem 0 }
-h1 { margin: 0; font-size: 1.5rem; font-style: italic }
 main { display: flex; flex: 1; flex-direction: column }
 
 /* The drawing takes whatever height the bench leaves. */
@@ -32,8 +30,6 @@ main { display: flex; flex: 1; flex-direction: column }
 }
 
 @media (width < 36rem) {
-  header { padding: 0.5rem 0.5rem 0 0.75rem }
-  h1 { font-size: 1.1rem }
   .wall { min-height: 72vw }
   .worktop { padding-inline: 0.5rem }
 }

@@ -1,16 +1,19 @@
 import ./bench { Bench }
 import ./keys
+import ./rooms { Rooms }
 import ./scene { Scene }
 import ./session
 import ./ticket { Ticket }
 import ./tools { Tools }
+import ./top_bar { TopBar }
 
 view Page() {
   <div class="page light room-{session.room.name}" on.keydown={keys.press(event)}>
-    <header><h1>"The Restless Bubble"</h1></header>
+    <TopBar/>
     <main>
       <div class="wall"><Scene/></div>
       <div class="worktop"><Bench/><Tools/><Ticket/></div>
     </main>
+    <Rooms/>
   </div>
 }

@@ -1,15 +1,19 @@
 // What takes the keyboard's place once a game has stopped.
+import ./rooms
 import ./session
 import ./stars { Stars }
 import ./wording
 
 pub view Solved() {
   game = session.game
+  next = session.next_shelf
 
   <div class="ending">
     <span class="award"><Stars count={game.stars()}/></span>
     <div role="status">
-      <h2>"Dead level!"</h2>
+      <h2>
+        if next is none { "The whole house is level!" } else { "Dead level!" }
+      </h2>
       <p class="verdict">{wording.verdict(game)}</p>
     </div>
     <p class="par-route">
@@ -20,7 +24,11 @@ pub view Solved() {
     </p>
     <div class="row">
       <button on.click={session.start_over()}>"Play again"</button>
-      <MainButton on.click={session.open_next()}>"Next shelf"</MainButton>
+      if next is some(number) {
+        <MainButton on.click={session.open(number)}>"Next shelf"</MainButton>
+      } else {
+        <MainButton on.click={rooms.show()}>"See the house"</MainButton>
+      }
     </div>
   </div>
 }

@@ -14,6 +14,7 @@ pub live progress = @saved.value
 pub var shelf_number = shelves.find_where(shelf => shelf.puzzle.name() == @progress.bookmark) else 0
 pub var game = @progress.resume(shelves[@shelf_number].puzzle)
 pub live room = shelves[@shelf_number].room
+pub live next_shelf = @progress.next_crooked(@shelf_number + 1)
 pub live can_undo = @game.route.moves() > 0 and @game.stage() != :solved
 
 // The tile that the next letter goes on.
@@ -112,10 +113,6 @@ pub fn start_over() { begin(@game.restarted()) }
 pub fn open(number: Int) {
   @shelf_number = number
   begin(@progress.resume(shelves[number].puzzle))
-}
-
-pub fn open_next() {
-  if @progress.next_crooked(@shelf_number + 1) is some(number) { open(number) }
 }
 
 fn begin(fresh: Game) {

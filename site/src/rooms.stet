@@ -1,0 +1,57 @@
+// The list of every shelf in the house, from which to choose one.
+import ./game { most_stars }
+import ./house { Room, shelves }
+import ./panel { Panel }
+import ./session
+import ./stars { Stars }
+
+var is_open = false
+
+pub fn show() { @is_open = true }
+
+// The dialog hands the focus back as it closes, so the shelf has to be opened after that.
+action choose(number: Int) {
+  skip if running
+
+  @is_open = false
+  await next_draw()
+  session.open(number)
+}
+
+pub view Rooms() {
+  if not @is_open { return }
+
+  progress = session.progress
+
+  <Panel title="The house" on.close={@is_open = false}>
+    <p class="tally">
+      "{progress.straight_shelves()} of {shelves.size} shelves straight, "
+      "{progress.house_stars()} of {shelves.size * most_stars} stars"
+    </p>
+    for room in Room.all {
+      <section class="room room-{room.name}" aria-label={room.title}>
+        <h3>{room.title}</h3>
+        for number, shelf in shelves key number {
+          if shelf.room == room { <Choice number={number}/> }
+        }
+      </section>
+    }
+  </Panel>
+}
+
+view Choice(number: Int) {
+  puzzle = shelves[number].puzzle
+  stars = session.progress.stars(puzzle.name())
+
+  <button
+    class="plain choice"
+    class.crooked={stars == 0}
+    aria-label="{puzzle.name()}, par {puzzle.par()}, {stars.with_noun("star", "stars")}"
+    aria-current={number == session.shelf_number}
+    autofocus={number == session.shelf_number}
+    on.click={choose(number)}
+  >
+    <b>{puzzle.name()}</b>
+    if stars > 0 { <Stars count={stars}/> } else { <small>"Par {puzzle.par()}"</small> }
+  </button>
+}

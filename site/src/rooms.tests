@@ -1,0 +1,57 @@
+import test_tabs { css, open_tab }
+import ./player { make_move, moves_left, ticket, tiles, write }
+
+with test_tabs
+
+test "a shelf can be left half done, and picked up again" {
+  tab = open_tab("/")
+  make_move(tab, "tos")
+  tab.click("Shelves")
+  expect tab.texts(css(".tally")) == ["0 of 24 shelves straight, 0 of 72 stars"]
+  tab.click("GLUE BOTTLE, par 5, 0 stars")
+  expect ticket(tab) == ["GLUE BOTTLE"] and moves_left(tab) == "7 moves left"
+  expect tab.texts(css(".ticket h2")) == ["Workshop, shelf 24"] and tab.is_focused(css("#tile-0"))
+  tab.press("end")
+  tab.press("s")
+  tab.click("Shelves")
+  tab.click("TEA POT, par 1, 0 stars")
+  expect ticket(tab) == ["TEA POT", "TO SPOT"] and tiles(tab) == "TOSPOT"
+}
+
+test "typing behind the list changes nothing" {
+  tab = open_tab("/")
+  write(tab, "s")
+  tab.click("Shelves")
+  tab.press("x")
+  tab.press("escape")
+  expect tiles(tab) == "SEAPOT" and tab.count(css("dialog")) == 0
+}
+
+test "two tabs add to the same stars, and a worse result takes none away" {
+  first = open_tab("/")
+  second = open_tab("/")
+  make_move(first, "tip")
+  for letters in ["tos", "jot", "jotbow"] { make_move(second, letters) }
+  second.click("Next shelf")
+  for letters in ["yam", "yamssoon", "yamsdown"] { make_move(second, letters) }
+  first.click("Shelves")
+  expect first.is_visible("TEA POT, par 1, 3 stars")
+    and first.is_visible("JAM SPOON, par 2, 2 stars")
+  expect first.texts(css(".tally")) == ["2 of 24 shelves straight, 5 of 72 stars"]
+}
+
+test "the whole house can be straightened, one shelf after another" {
+  set_time_limit(120s)
+  tab = open_tab("/")
+  for number, shelf in shelves {
+    expect ticket(tab) == [shelf.puzzle.name()]
+    for level in shelf.puzzle.solution.levels[1..] {
+      make_move(tab, level.text().replace(" ", "").lower_ascii())
+    }
+
+    expect tab.is_visible("The whole house is level!") == (number == 23)
+    tab.press("enter")
+  }
+
+  expect tab.texts(css(".tally")) == ["24 of 24 shelves straight, 72 of 72 stars"]
+}

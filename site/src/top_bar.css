@@ -1,0 +1,14 @@
+header { z-index: 1; display: flex; align-items: center; justify-content: space-between; padding: 0.75rem 1.5rem 0 }
+h1 { margin: 0; font-size: 1.5rem; font-style: italic; white-space: nowrap }
+nav { display: flex; gap: 0.4rem }
+button { border: 1px solid #2b211833; background: var(--paper); color: var(--ink) }
+button:hover { background: white }
+
+/* A small screen shows only the icons, and keeps their labels for screen readers. */
+@media (width < 48rem) {
+  header { padding: 0.5rem 0.5rem 0 0.75rem }
+  h1 { font-size: min(1.3rem, 4.4vw) }
+  nav { gap: 0.25rem }
+  button { width: 2.4rem; height: 2.4rem; padding: 0 }
+  span { position: absolute; width: 1px; height: 1px; overflow: hidden; clip-path: inset(50%) }
+}
