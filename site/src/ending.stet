@@ -12,7 +12,11 @@ pub view Solved() {
     <span class="award"><Stars count={game.stars()}/></span>
     <div role="status">
       <h2>
-        if next is none { "The whole house is level!" } else { "Dead level!" }
+        if next is none and session.place is :house(_) {
+          "The whole house is level!"
+        } else {
+          "Dead level!"
+        }
       </h2>
       <p class="verdict">{wording.verdict(game)}</p>
     </div>
@@ -25,7 +29,7 @@ pub view Solved() {
     <div class="row">
       <button on.click={session.start_over()}>"Play again"</button>
       if next is some(number) {
-        <MainButton on.click={session.open(number)}>"Next shelf"</MainButton>
+        <MainButton on.click={session.open(:house(number))}>"Next shelf"</MainButton>
       } else {
         <MainButton on.click={rooms.show()}>"See the house"</MainButton>
       }

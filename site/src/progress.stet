@@ -10,7 +10,7 @@ data Record { stars: Int where 0 <= it <= most_stars, route: Text, is_helped: Bo
 Record is Json
 
 // Records and the bookmark go by a puzzle's name, so shelves can be added or reordered later.
-pub type Progress { records: Map<Text, Record> = Map(), pub readonly bookmark: Text = "" }
+pub type Progress { records: Map<Text, Record> = Map(), pub bookmark: Text = "" }
 pub Progress is Json
 
 pub fn Progress.new() -> Progress { Progress {} }
@@ -24,7 +24,6 @@ pub fn Progress.note(edit self, game: Game) {
   name = game.puzzle.name()
   stars = max(@stars(name), game.stars())
   @records[name] = Record { stars, route: game.route.text(), is_helped: game.is_helped }
-  @bookmark = name
 }
 
 // The saved moves are played again under the rules, and dropped if they don't hold up.

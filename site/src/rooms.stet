@@ -15,7 +15,7 @@ action choose(number: Int) {
 
   @is_open = false
   await next_draw()
-  session.open(number)
+  session.open(:house(number))
 }
 
 pub view Rooms() {
@@ -42,13 +42,14 @@ pub view Rooms() {
 view Choice(number: Int) {
   puzzle = shelves[number].puzzle
   stars = session.progress.stars(puzzle.name())
+  is_current = session.place == :house(number)
 
   <button
     class="plain choice"
     class.crooked={stars == 0}
     aria-label="{puzzle.name()}, par {puzzle.par()}, {stars.with_noun("star", "stars")}"
-    aria-current={number == session.shelf_number}
-    autofocus={number == session.shelf_number}
+    aria-current={is_current}
+    autofocus={is_current}
     on.click={choose(number)}
   >
     <b>{puzzle.name()}</b>

@@ -2,19 +2,20 @@
 import storage
 import ./game { Game }
 import ./hint { way_to_win }
-import ./house { shelves }
 import ./letters { Letter, changed_places }
 import ./level { Level, Refusal }
+import ./places { Place, bookmark_for, bookmarked_place, shelf_at }
 import ./progress { Progress }
 import ./wording
 
 live saved = storage.slot("progress", Progress())
 pub live progress = @saved.value
 
-pub var shelf_number = shelves.find_where(shelf => shelf.puzzle.name() == @progress.bookmark) else 0
-pub var game = @progress.resume(shelves[@shelf_number].puzzle)
-pub live room = shelves[@shelf_number].room
-pub live next_shelf = @progress.next_crooked(@shelf_number + 1)
+pub var place = bookmarked_place(@progress.bookmark)
+live shelf = shelf_at(@place)
+pub var game = @progress.resume(@shelf.puzzle)
+pub live room = @shelf.room
+pub live next_shelf = @progress.next_crooked(if @place is :house(number) { number + 1 } else { 0 })
 pub live can_undo = @game.route.moves() > 0 and @game.stage() != :solved
 
 // The tile that the next letter goes on.
@@ -110,9 +111,9 @@ pub fn give_hint() {
 
 pub fn start_over() { begin(@game.restarted()) }
 
-pub fn open(number: Int) {
-  @shelf_number = number
-  begin(@progress.resume(shelves[number].puzzle))
+pub fn open(destination: Place) {
+  @place = destination
+  begin(@progress.resume(@shelf.puzzle))
 }
 
 fn begin(fresh: Game) {
@@ -129,6 +130,9 @@ fn start_turn() {
 }
 
 fn save() {
-  latest = @game
-  @saved.change(it => it.note(latest))
+  (latest, bookmark) = (@game, bookmark_for(@place))
+  @saved.change(it => {
+    it.note(latest)
+    it.bookmark = bookmark
+  })
 }

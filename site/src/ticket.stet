@@ -1,6 +1,7 @@
 // The job ticket, with a line for each move that's allowed.
 import ./letters { spell, total_weight }
 import ./level { Level }
+import ./places { place_title }
 import ./session
 
 pub view Ticket() {
@@ -8,7 +9,7 @@ pub view Ticket() {
   levels = session.game.route.levels
 
   <section class="ticket" aria-label="Your moves">
-    <h2>"{session.room.title}, shelf {session.shelf_number + 1}"</h2>
+    <h2>{place_title(session.place)}</h2>
     <p class="allowance">
       <b>"{session.game.moves_left().with_noun("move", "moves")} left"</b>
       <span>"Par {puzzle.par()}"</span>
