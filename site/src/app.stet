@@ -1,4 +1,5 @@
 import ./bench { Bench }
+import ./help { Help, Welcome }
 import ./keys
 import ./rooms { Rooms }
 import ./scene { Scene }
@@ -11,9 +12,11 @@ view Page() {
   <div class="page light room-{session.room.name}" on.keydown={keys.press(event)}>
     <TopBar/>
     <main>
+      <Welcome/>
       <div class="wall"><Scene/></div>
       <div class="worktop"><Bench/><Tools/><Ticket/></div>
     </main>
     <Rooms/>
+    <Help/>
   </div>
 }

@@ -41,6 +41,8 @@ pub fn Progress.resume(self, puzzle: Puzzle) -> Game {
   game
 }
 
+pub fn Progress.has_any_star(self) -> Bool { @records.any((_, record) => record.stars > 0) }
+
 pub fn Progress.house_stars(self) -> Int { shelves.sum(shelf => @stars(shelf.puzzle.name())) }
 
 pub fn Progress.straight_shelves(self) -> Int {

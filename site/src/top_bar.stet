@@ -1,4 +1,5 @@
 import icons { Icon }
+import ./help
 import ./places { today }
 import ./rooms
 import ./session
@@ -10,6 +11,9 @@ pub view TopBar() {
       <button on.click={rooms.show()}><Icon name={icons.house}/><span>"Shelves"</span></button>
       <button on.click={session.open(today())}>
         <Icon name={icons.calendar_days}/><span>"Daily shelf"</span>
+      </button>
+      <button on.click={help.show()}>
+        <Icon name={icons.circle_question_mark}/><span>"How to play"</span>
       </button>
     </nav>
   </header>
