@@ -6,6 +6,7 @@ import ./letters { Letter, changed_places }
 import ./level { Level, Refusal }
 import ./places { Place, bookmark_for, bookmarked_place, shelf_at }
 import ./progress { Progress }
+import ./sound
 import ./wording
 
 live saved = storage.slot("progress", Progress())
@@ -48,14 +49,19 @@ pub fn type_letter(letter: Letter) {
 
 fn pencil(letter: Letter) -> Bool {
   if @game.stage() != :playing { return false }
-  is_written = @game.pencil(@cursor, letter)
-  @complaint = if is_written {
-    none
-  } else {
-    "A move changes two letters at most. Put one back first."
+  if not @game.pencil(@cursor, letter) {
+    complain("A move changes two letters at most. Put one back first.")
+    return false
   }
 
-  is_written
+  @complaint = none
+  sound.knock(letter)
+  true
+}
+
+fn complain(reason: Str) {
+  @complaint = reason
+  sound.thud()
 }
 
 // Puts back the letter at the cursor, or else the nearest one before it, or else the last one.
@@ -74,12 +80,14 @@ pub fn put_all_back() {
 
 pub fn release() {
   if @game.stage() != :playing { return }
+  drift = @game.forecast().drift
   @game.release() catch Refusal(reason) {
-    @complaint = wording.describe_refusal(reason, @game)
+    complain(wording.describe_refusal(reason, @game))
     select(@cursor)
     return
   }
 
+  if @game.stage() == :solved { sound.chime() } else { sound.glug(drift) }
   start_turn()
 }
 
@@ -102,8 +110,9 @@ pub fn give_hint() {
     @suggestion = route.levels[1]
     @cursor = @marked_tiles.first() else @cursor
   } else {
-    @complaint =
+    complain(
       "It can't be done from here in {@game.moves_left().with_noun("move", "moves")}. Try Undo."
+    )
   }
 
   select(@cursor)

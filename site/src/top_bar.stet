@@ -1,8 +1,10 @@
 import icons { Icon }
+import widgets/tooltips { Tooltips }
 import ./help
 import ./places { today }
 import ./rooms
 import ./session
+import ./sound
 
 pub view TopBar() {
   <header>
@@ -15,6 +17,16 @@ pub view TopBar() {
       <button on.click={help.show()}>
         <Icon name={icons.circle_question_mark}/><span>"How to play"</span>
       </button>
+      <button
+        class="icon"
+        aria-label="Sound"
+        aria-pressed={sound.is_on}
+        data-tip={if sound.is_on { "Turn sound off" } else { "Turn sound on" }}
+        on.click={sound.toggle()}
+      >
+        <Icon name={if sound.is_on { icons.volume_2 } else { icons.volume_x }}/>
+      </button>
     </nav>
+    <Tooltips/>
   </header>
 }
