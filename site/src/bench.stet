@@ -71,7 +71,7 @@ view Keyboard() {
             class="plain key put-back"
             tabindex="-1"
             aria-label="Put a letter back"
-            disabled={session.game.pencilled_places().is_empty()}
+            disabled={not session.has_pencilled}
             on.click={session.put_back()}
           >
             <Icon name={icons.delete}/>

@@ -66,3 +66,20 @@ test "a move carries the bubble past a letter, and the sides are weighed again" 
   tab.press("enter")
   expect notice(tab) == "On a tie the bubble stays put, so change a letter first."
 }
+
+test "undo takes back pencilled letters before it takes back a move" {
+  tab = open_tab("/")
+  make_move(tab, "tos")
+  write(tab, "my")
+  tab.click("Undo")
+  expect tiles(tab) == "TOSPOT"
+  tab.click("Undo")
+  expect tiles(tab) == "TEAPOT"
+}
+
+test "Enter on another button presses that button, and makes no move" {
+  tab = open_tab("/")
+  write(tab, "tip")
+  tab.press_in("How to play", "enter")
+  expect tab.count(css("dialog")) == 1 and tab.texts(css(".old")) == ["E", "A"]
+}

@@ -9,7 +9,7 @@ pub type Shortcut = put_back | put_all_back | undo | hint
 pub const commands: List<Command<Shortcut>> = [
   Command { id: :put_back, label: "Put a letter back", keys: "backspace" },
   Command { id: :put_all_back, label: "Put both letters back", keys: "escape" },
-  Command { id: :undo, label: "Undo a move", keys: "mod+z" },
+  Command { id: :undo, label: "Undo", keys: "mod+z" },
   Command { id: :hint, label: "Take a hint", keys: "?" },
 ]
 

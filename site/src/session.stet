@@ -17,7 +17,8 @@ live shelf = shelf_at(@place)
 pub var game = @progress.resume(@shelf.puzzle)
 pub live room = @shelf.room
 pub live next_shelf = @progress.next_crooked(if @place is :house(number) { number + 1 } else { 0 })
-pub live can_undo = @game.route.moves() > 0 and @game.stage() != :solved
+pub live has_pencilled = not @game.pencilled_places().is_empty()
+pub live can_undo = @has_pencilled or (@game.route.moves() > 0 and @game.stage() != :solved)
 
 // The tile that the next letter goes on.
 pub var cursor = 0
@@ -66,8 +67,8 @@ fn complain(reason: Str) {
 
 // Puts back the letter at the cursor, or else the nearest one before it, or else the last one.
 pub fn put_back() {
-  changed = @game.pencilled_places()
-  at = (changed.last_where(place => place <= @cursor) else changed.last()) else return
+  pencilled = @game.pencilled_places()
+  at = (pencilled.last_where(tile => tile <= @cursor) else pencilled.last()) else return
   @game.erase(at)
   @complaint = none
   select(at)
@@ -79,11 +80,13 @@ pub fn put_all_back() {
 }
 
 pub fn release() {
-  if @game.stage() != :playing { return }
   drift = @game.forecast().drift
-  @game.release() catch Refusal(reason) {
-    complain(wording.describe_refusal(reason, @game))
-    select(@cursor)
+  @game.release() catch failure {
+    if failure is Refusal(reason) {
+      complain(wording.describe_refusal(reason, @game))
+      select(@cursor)
+    }
+
     return
   }
 
@@ -91,10 +94,15 @@ pub fn release() {
   start_turn()
 }
 
+// Pencilled letters are the latest thing that was done, so they're undone before any move is.
 pub fn undo() {
-  if not @can_undo { return }
-  @game.undo()
-  start_turn()
+  if @has_pencilled {
+    put_all_back()
+    select(@cursor)
+  } else if @can_undo {
+    @game.undo()
+    start_turn()
+  }
 }
 
 // The first press marks the tiles to change, and the second pencils the letters in.
