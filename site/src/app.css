@@ -10,7 +10,7 @@
 main { display: flex; flex: 1; flex-direction: column }
 
 /* The drawing takes whatever height the bench leaves. */
-.wall { position: relative; flex: 1; min-height: 20rem }
+.wall { position: relative; flex: 1; min-height: 17rem }
 .wall > :global(svg) { position: absolute; inset: 0 }
 
 .worktop {
@@ -24,12 +24,12 @@ main { display: flex; flex: 1; flex-direction: column }
 }
 
 @media (width >= 64rem) {
-  .worktop { grid-template-columns: 15rem minmax(0, 39rem) 15rem }
+  .worktop { grid-template-columns: 14rem minmax(0, 39rem) 14rem }
   .worktop > :global(.ticket) { order: -1 }
   .worktop > :global(:is(.ticket, .tools)) { align-self: center }
 }
 
 @media (width < 36rem) {
-  .wall { min-height: 72vw }
+  .wall { min-height: 62vw }
   .worktop { padding-inline: 0.5rem }
 }

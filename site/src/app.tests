@@ -40,3 +40,25 @@ test "the game goes on when nothing can be saved" {
   tab.click("Next shelf")
   expect ticket(tab) == ["JAM SPOON"]
 }
+
+test "the longest level, and both dialogs, fit a small phone" {
+  tab = open_tab("/")
+  tab.set_reduced_motion(true)
+  tab.resize(340, 700)
+  for button in ["How to play", "Shelves"] {
+    tab.press("escape")
+    tab.click(button)
+    expect not tab.overflows_horizontally(css("dialog"))
+  }
+
+  tab.click("GLUE BOTTLE, par 5, 0 stars")
+  expect not tab.overflows_horizontally(css("html"))
+  for box in tab.bounding_boxes(css(".tile .face, .key, .release, nav button")) {
+    expect box.x >= 0.0 and box.x + box.width <= 340.0 and box.y + box.height <= 700.0
+  }
+}
+
+test "clicking and typing at random never breaks the page" {
+  set_time_limit(120s)
+  open_tab("/").run_random_steps(100)
+}

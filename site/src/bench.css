@@ -81,8 +81,8 @@ p { margin: 0 }
   .preview { gap: 0.4rem; padding: 0.5rem 0.6rem }
   .forecast { font-size: 0.75rem }
   .pieces { gap: 0.35rem }
-  .piece { font-size: 1.05rem }
-  .release { width: 4.2rem; padding: 0; font-size: 0.95rem; line-height: 1.1; white-space: normal }
+  .piece { font-size: min(1.05rem, 4vw) }
+  .release { padding-inline: 0.45rem; font-size: 0.9rem }
   .keys { gap: 0.25rem }
   .key { flex-direction: column; gap: 0; align-items: center; height: 2.9rem; line-height: 1.1 }
   .key:not(.put-back) { width: calc((100% - 9 * 0.25rem) / 10) }

@@ -5,16 +5,16 @@ with test_tabs
 
 test "tapped letters go on the chosen tile, and the totals and the preview follow" {
   tab = open_tab("/")
-  expect tab.texts(css(".forecast")) == ["4 against 6, so the bubble will drift left and make"]
+  expect tab.texts(css(".forecast")) == ["4 against 6, so the bubble will drift left:"]
   expect tab.texts(css(".piece b")) == ["TE", "APOT"] and tab.count(css(".piece.known")) == 0
   tab.click(tile(2))
   tab.click("X, weight 8")
   expect tiles(tab) == "TEXPOT" and totals(tab) == "11 6"
-  expect tab.texts(css(".forecast")) == ["11 against 6, so the bubble will drift right and make"]
+  expect tab.texts(css(".forecast")) == ["11 against 6, so the bubble will drift right:"]
   expect tab.texts(css(".piece b")) == ["TEXP", "OT"]
   tab.click("G, weight 3")
   expect tiles(tab) == "TEGPOT" and tab.texts(css(".old")) == ["A"]
-  expect tab.texts(css(".forecast")) == ["6 against 6, so the bubble will stay put between"]
+  expect tab.texts(css(".forecast")) == ["6 against 6, so the bubble will stay put:"]
   expect tab.texts(css(".piece.known b")) == ["POT"] and tab.count(css(".release.ready")) == 0
   tab.click(tile(0))
   tab.click("L, weight 2")
@@ -61,7 +61,8 @@ test "a move carries the bubble past a letter, and the sides are weighed again" 
   expect totals(tab) == "5 6"
   tab.click("Let it go")
   expect totals(tab) == "3 8" and tab.count(css(".old")) == 0
-  expect notice(tab) == "The bubble needs to go right, so the right side has to be the lighter one."
+  expect notice(tab)
+    == "To draw the bubble right, make the right side lighter. A tie holds it where it is."
   make_move(tab, "my")
   tab.press("enter")
   expect notice(tab) == "On a tie the bubble stays put, so change a letter first."

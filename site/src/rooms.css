@@ -7,7 +7,7 @@
   margin: 0.6rem 0 0;
   padding: 0.5rem 0.6rem;
   border-radius: 0.6rem;
-  background: var(--wallpaper), var(--wall);
+  background: var(--wall);
 }
 
 h3 { grid-column: 1 / -1; margin: 0 0.3rem; font-size: 1rem }

@@ -6,9 +6,9 @@ button:hover { background: white }
 
 /* A small screen shows only the icons, and keeps their labels for screen readers. */
 @media (width < 48rem) {
-  header { padding: 0.5rem 0.5rem 0 0.75rem }
-  h1 { font-size: min(1.3rem, 4.4vw) }
-  nav { gap: 0.25rem }
+  header { gap: 0.4rem; padding: 0.5rem 0.5rem 0 0.75rem }
+  h1 { font-size: min(1.3rem, 4.2vw); line-height: 1.1; white-space: normal }
+  nav { flex: none; gap: 0.25rem }
   button { width: 2.4rem; height: 2.4rem; padding: 0 }
   span { position: absolute; width: 1px; height: 1px; overflow: hidden; clip-path: inset(50%) }
 }

@@ -7,9 +7,9 @@ import ./words { is_word, longest_word }
 pub fn describe_forecast(forecast: Forecast) -> Text {
   (left, right) = (forecast.left_weight, forecast.right_weight)
   match forecast.drift {
-    :left => "{left} against {right}, so the bubble will drift left and make"
-    :stay => "{left} against {right}, so the bubble will stay put between"
-    :right => "{left} against {right}, so the bubble will drift right and make"
+    :left => "{left} against {right}, so the bubble will drift left:"
+    :stay => "{left} against {right}, so the bubble will stay put:"
+    :right => "{left} against {right}, so the bubble will drift right:"
   }
 }
 
@@ -18,9 +18,9 @@ pub fn advice(level: Level) -> Text {
   if level.bubble == level.center() {
     "The bubble is on the mark. Change up to two letters so that both words weigh the same."
   } else if level.bubble < level.center() {
-    "The bubble needs to go right, so the right side has to be the lighter one."
+    "To draw the bubble right, make the right side lighter. A tie holds it where it is."
   } else {
-    "The bubble needs to go left, so the left side has to be the lighter one."
+    "To draw the bubble left, make the left side lighter. A tie holds it where it is."
   }
 }
 

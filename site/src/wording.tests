@@ -9,5 +9,5 @@ fn complaint(solution: Str, letters: Str) -> Text {
 expect complaint("jack planes, jacks lakes, packs wakes", "lace")
   == "The word list stops at 6 letters, so the bubble can't drift that far."
 
-expect advice(level_of("spare key")).starts_with("The bubble needs to go left, so the left side")
+expect advice(level_of("spare key")).starts_with("To draw the bubble left, make the left side")
 expect advice(level_of("tea pot")).starts_with("The bubble is on the mark.")
