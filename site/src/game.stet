@@ -47,8 +47,13 @@ pub fn Game.forecast(self) -> Forecast { forecast(@draft, @level().bubble) }
 // Returns false, and does nothing, if the game is over or this would be a third change.
 pub fn Game.pencil(edit self, at: Int, letter: Letter) -> Bool {
   require 0 <= at < @draft.size
+  spec wanted = old @draft[..at] + [letter] + old @draft[at + 1..]
+  claim result
+    == (old @stage() == :playing
+      and range_list(0, wanted.size).count(place => (old @level()).letters[place] != wanted[place])
+        <= 2)
   claim identical(@route, old @route)
-  claim if result { @draft[at] == letter } else { identical(self, old self) }
+  claim if result { @draft == wanted } else { identical(self, old self) }
 
   var draft = copy @draft
   draft[at] = letter
@@ -94,6 +99,9 @@ pub fn Game.release(edit self) {
 
 // Takes back the last move, and gives it back to the allowance.
 pub fn Game.undo(edit self) {
+  claim @route.levels == old @route.levels[..max(old @route.moves(), 1)]
+  claim @puzzle.allowance == old @puzzle.allowance
+
   var route = copy @route
   route.take_back()
   self = Game { ..self, draft: route.end().letters, route }

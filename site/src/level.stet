@@ -105,6 +105,17 @@ pub spec fn is_move(from: Level, to: Level) -> Bool {
   is_legal(from, to.letters) and to.bubble == destination(to.letters, from.bubble)
 }
 
+// Whatever the player does, the bubble never jumps, and never goes toward the heavier side.
+pub proof fn drifts_fairly(from: Level, to: Level) {
+  require is_move(from, to)
+
+  spec left = total_weight(to.letters[..from.bubble])
+  spec right = total_weight(to.letters[from.bubble..])
+  claim from.bubble - 1 <= to.bubble <= from.bubble + 1
+  claim if left >= right { to.bubble >= from.bubble }
+  claim if left <= right { to.bubble <= from.bubble }
+}
+
 // A bubble that drifts hands one more letter to the side that was already heavier. So it never
 // arrives at the center in balance, and the winning move is always a tie. The help says so, and
 // the solver counts on it.
