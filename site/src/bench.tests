@@ -84,3 +84,19 @@ test "Enter on another button presses that button, and makes no move" {
   tab.press_in("How to play", "enter")
   expect tab.count(css("dialog")) == 1 and tab.texts(css(".old")) == ["E", "A"]
 }
+
+test "the bubble can be driven to the last letter, but not off the end" {
+  tab = open_tab("/")
+  tab.click("Shelves")
+  tab.click("OX TAIL, par 2, 0 stars")
+  for letters in ["oxtake", "as"] { make_move(tab, letters) }
+  expect totals(tab) == "1 11" and tab.texts(css(".piece b")) == ["nothing", "ASTAKE"]
+  tab.press("enter")
+  expect notice(tab) == "The bubble would drift off the end, and it needs a word on each side."
+}
+
+test "every key shows its letter's weight" {
+  tab = open_tab("/")
+  expect tab.texts(css(".key b")).join("") == "QWERTYUIOPASDFGHJKLZXCVBNM"
+  expect tab.texts(css(".key small")).join("") == "85122511131235338528838523"
+}

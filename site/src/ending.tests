@@ -32,7 +32,9 @@ test "a win on the last move earns two stars, and the ticket has every move" {
   expect tab.texts(css(".ticket .weights")) == ["4 : 6", "3 : 8", "11 : 6", "11 : 11"]
   expect tab.texts(css(".ticket mark")).join("") == "OSJTBW"
   expect tab.texts(css(".verdict")) == ["JOT and BOW weigh 11 each. You took 3 moves, 2 over par."]
-  expect tab.is_visible(role(:img, "2 of 3 stars"))
+  expect tab.is_visible(role(:img, "2 of 3 stars")) and tab.count(css(".award .earned")) == 2
+  expect tab.texts(css(".par-route span")).map(text => text.replace("\u{a0}", " "))
+    == ["TEA POT → TIP POT"]
   tab.click("Play again")
   expect ticket(tab) == ["TEA POT"] and moves_left(tab) == "3 moves left"
 }
@@ -47,6 +49,13 @@ test "when the moves run out, undoing gives one back and restarting gives them a
   expect tiles(tab) == "TOSPOT" and moves_left(tab) == "2 moves left"
   tab.click("Restart")
   expect tiles(tab) == "TEAPOT" and tab.is_disabled("Undo") and tab.is_disabled("Restart")
+}
+
+test "the ticket has a line for each allowed move, and marks par" {
+  tab = open_tab("/")
+  expect tab.texts(css(".allowance span")) == ["Par 1"]
+  expect tab.texts(css(".ticket .move")).join("") == "123"
+  expect tab.texts(css(".ticket .par .move")) == ["1"]
 }
 
 test "the table of weights lists each material's letters" {

@@ -38,6 +38,9 @@ test "two tabs add to the same stars, and a worse result takes none away" {
   expect first.is_visible("TEA POT, par 1, 3 stars")
     and first.is_visible("JAM SPOON, par 2, 2 stars")
   expect first.texts(css(".tally")) == ["2 of 24 shelves straight, 5 of 72 stars"]
+  expect first.texts(css(".choice:not(.crooked) b")) == ["TEA POT", "JAM SPOON"]
+  expect first.count(css(".choice .earned")) == 5
+  expect first.texts(css(".room.room-kitchen small")) == ["Par 2", "Par 2", "Par 2", "Par 3"]
 }
 
 test "the whole house can be straightened, one shelf after another" {

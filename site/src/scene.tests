@@ -24,15 +24,25 @@ fn drop(tab: BrowserTab) -> F64 {
 test "the bubble is drawn between the two words, and points where it will go" {
   tab = open_tab("/")
   tab.set_reduced_motion(true)
-  expect bubble_place(tab) == 3 and tab.count(css(".bubble.drift-left")) == 1
+  expect bubble_place(tab) == 3 and tab.attribute(css(".arrow"), "transform") == "scale(-1 1)"
   write(tab, "tos")
   expect bubble_place(tab) == 3
   tab.press("enter")
   expect bubble_place(tab) == 2
   write(tab, "jot")
-  expect tab.count(css(".bubble.drift-right")) == 1
+  expect tab.attribute(css(".arrow"), "transform") == "scale(1 1)"
   tab.press("enter")
   expect bubble_place(tab) == 3
+}
+
+test "each total hangs below the middle of its word" {
+  tab = open_tab("/")
+  tab.set_reduced_motion(true)
+  write(tab, "tip")
+  tab.press("enter")
+  wait(2s)
+  expect (middle_x(tab, css(".total.left")) - middle_x(tab, css("#tile-1 .face"))).abs() < 1.0
+  expect (middle_x(tab, css(".total.right")) - middle_x(tab, css("#tile-4 .face"))).abs() < 1.0
 }
 
 test "the heavy end hangs lower, and the cat sleeps only once the shelf is straight" {

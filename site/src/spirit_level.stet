@@ -140,12 +140,6 @@ view OldLetter(letter: Letter) {
   </g>
 }
 
-table arrow(drift: Drift) -> Literal {
-  :left  => "M12 0H-12M-3 -10L-13 0L-3 10"
-  :stay  => "M-10 -5H10M-10 5H10"
-  :right => "M-12 0H12M3 -10L13 0L3 10"
-}
-
 view Bubble(x: Int, drift: Drift) {
   <g
     class="bubble drift-{drift.name}"
@@ -158,7 +152,11 @@ view Bubble(x: Int, drift: Drift) {
       <circle r="30"/>
       <path class="glint" d="M-20 -9A22 22 0 0 1 -7 -21"/>
     </g>
-    <path class="arrow" d={arrow(drift)}/>
+    if drift == :stay {
+      <path class="arrow" d="M-10 -5H10M-10 5H10"/>
+    } else {
+      <path class="arrow" d="M-12 0H12M3 -10L13 0L3 10" transform="scale({drift.step} 1)"/>
+    }
   </g>
 }
 

@@ -11,3 +11,11 @@ expect complaint("jack planes, jacks lakes, packs wakes", "lace")
 
 expect advice(level_of("spare key")).starts_with("To draw the bubble left, make the left side")
 expect advice(level_of("tea pot")).starts_with("The bubble is on the mark.")
+
+expect describe_hint(level_of("jaw spine"), level_of("jaws pine"))
+  == "Change nothing at all, and let the bubble drift right."
+
+expect describe_hint(level_of("spar key"), level_of("spa rely")).ends_with("drift left.")
+
+expect describe_hint(level_of("my pots"), level_of("my pits"))
+  == "Change the marked letter to make a tie."
