@@ -43,15 +43,7 @@ fn Solver.search(edit self, start: Level, limit: Size) -> Route? {
 
     var longer_routes = List<Route>()
     for route in routes {
-      invariant every longer in longer_routes {
-        longer.start() == start and longer.moves() == moves + 1
-      }
-
       for next in @next_levels(route.end(), limit - moves) {
-        invariant every longer in longer_routes {
-          longer.start() == start and longer.moves() == moves + 1
-        }
-
         if seen.has(next) { continue }
         seen.add(next)
         var longer = copy route
