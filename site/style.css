@@ -30,7 +30,8 @@ button { align-items: center }
 
 .room-study {
   --wall: #e9cdbf;
-  --wallpaper: linear-gradient(90deg, #ffffff38 26px, transparent 0 34px, #9c55261f 0 36px, transparent 0) 50% 0 / 44px 44px;
+  --wallpaper: 50% 0 / 44px 44px
+    linear-gradient(90deg, #ffffff38 26px, transparent 0 34px, #9c55261f 0 36px, transparent 0);
 }
 
 .room-greenhouse {

@@ -31,8 +31,25 @@ p { margin: 0 }
 
 .forecast { color: var(--faded-ink); font-size: 0.875rem; line-height: 1.25 }
 .pieces { display: flex; gap: 0.7rem; align-items: center }
-.gap { flex: none; width: 0.9rem; height: 0.9rem; border: 2px solid #6f9a1c; border-radius: 50%; background: #f1fbd0 }
-.piece { display: inline-flex; gap: 0.2rem; align-items: center; color: #a8321c; font-size: 1.45rem; line-height: 1.35 }
+
+.gap {
+  flex: none;
+  width: 0.9rem;
+  height: 0.9rem;
+  border: 2px solid #6f9a1c;
+  border-radius: 50%;
+  background: #f1fbd0;
+}
+
+.piece {
+  display: inline-flex;
+  gap: 0.2rem;
+  align-items: center;
+  color: #a8321c;
+  font-size: 1.45rem;
+  line-height: 1.35;
+}
+
 .piece b { font-family: var(--font-heading); letter-spacing: 0.05em }
 .known { color: #25632f }
 
@@ -72,7 +89,16 @@ p { margin: 0 }
 .key small { color: inherit; font-size: 0.8rem; font-weight: 700 }
 .key:hover { filter: brightness(1.08) }
 .key:active { translate: 0 2px; box-shadow: 0 1px 0 var(--edge) }
-.put-back { --face: #7a6450; --edge: #241609; --lettering: white; align-items: center; width: 15%; font-size: 1.2rem }
+
+.put-back {
+  --face: #7a6450;
+  --edge: #241609;
+  --lettering: white;
+  align-items: center;
+  width: 15%;
+  font-size: 1.2rem;
+}
+
 .put-back:disabled { opacity: 0.45 }
 
 @media (width < 36rem) {

@@ -8,7 +8,13 @@
 .whiskers { stroke: #a39d94; stroke-width: 1.2 }
 .lids { stroke-width: 2.5 }
 
-.tail { stroke: #33302f; stroke-width: 11; transform-origin: 28px -8px; animation: twitch 1.4s ease-in-out infinite alternate }
+.tail {
+  stroke: #33302f;
+  stroke-width: 11;
+  transform-origin: 28px -8px;
+  animation: twitch 1.4s ease-in-out infinite alternate;
+}
+
 .body, .head { transition: all 1s ease-in-out }
 .head { translate: 0 -78px; rotate: calc(var(--tilt) * -4deg) }
 
@@ -18,7 +24,12 @@
 .asleep .paws { translate: -24px }
 .asleep .bib { opacity: 0 }
 
-text { fill: #33302f; font: italic 700 26px var(--font-heading); opacity: 0; animation: snore 3s linear infinite }
+text {
+  fill: #33302f;
+  font: italic 700 26px var(--font-heading);
+  opacity: 0;
+  animation: snore 3s linear infinite;
+}
 
 @keyframes twitch {
   to { rotate: 14deg }

@@ -21,10 +21,7 @@ pub view Solved() {
       <p class="verdict">{wording.verdict(game)}</p>
     </div>
     <p class="par-route">
-      "The carpenter's way: "
-      <span>
-        {game.puzzle.solution.levels.map(level => level.text().replace(" ", "\u{a0}")).join(" → ")}
-      </span>
+      "The carpenter's way: "<span>{wording.describe_route(game.puzzle.solution)}</span>
     </p>
     <div class="row">
       <button on.click={session.start_over()}>"Play again"</button>

@@ -28,7 +28,8 @@ pub view Help() {
         <h3>"Good to know"</h3>
         <ul>
           <li>
-            "A drifting bubble hands a letter to the heavier word, so the winning move is always a tie."
+            "A drifting bubble hands a letter to the heavier word, "
+            "so the winning move is always a tie."
           </li>
           <li>
             "A tie away from the center holds the bubble still while you get the letters ready."
@@ -36,7 +37,8 @@ pub view Help() {
           <li>"A move may change nothing, if the drift alone makes two words."</li>
           <li>"Trying letters is free, and Undo gives a move back."</li>
           <li>
-            "Par is the fewest moves possible. You get a star for finishing, one for par and one for taking no hint."
+            "Par is the fewest moves possible. "
+            "You get a star for finishing, one for par and one for taking no hint."
           </li>
         </ul>
       </section>

@@ -12,7 +12,14 @@
 
 h3 { grid-column: 1 / -1; margin: 0 0.3rem; font-size: 1rem }
 
-.choice { display: grid; gap: 0.4rem; justify-items: center; padding: 0.55rem 0.3rem 0.4rem; border-radius: 0.5rem }
+.choice {
+  display: grid;
+  gap: 0.4rem;
+  justify-items: center;
+  padding: 0.55rem 0.3rem 0.4rem;
+  border-radius: 0.5rem;
+}
+
 .choice:hover { background: #ffffff70 }
 .choice[aria-current="true"] { background: #ffffffc0 }
 small { color: #4d4032; font-size: 0.8rem; line-height: 1rem }

@@ -10,7 +10,13 @@ text { text-anchor: middle; font-weight: 700; user-select: none }
   from { translate: 0 -12px; scale: 1.08 }
 }
 
-.pointer { fill: #ff5fa2; stroke: white; stroke-width: 3; stroke-linejoin: round; animation: nudge 0.6s infinite alternate }
+.pointer {
+  fill: #ff5fa2;
+  stroke: white;
+  stroke-width: 3;
+  stroke-linejoin: round;
+  animation: nudge 0.6s infinite alternate;
+}
 
 @keyframes nudge {
   to { translate: 0 -5px }
@@ -29,7 +35,15 @@ text { text-anchor: middle; font-weight: 700; user-select: none }
 .skin { animation: fidget 1.7s ease-in-out infinite }
 .skin circle { fill: #ffffffc4; stroke: #6f9a1c; stroke-width: 2.5 }
 .glint { fill: none; stroke: white; stroke-width: 5; stroke-linecap: round }
-.arrow { fill: none; stroke: #3d5a0c; stroke-width: 4.5; stroke-linecap: round; stroke-linejoin: round }
+
+.arrow {
+  fill: none;
+  stroke: #3d5a0c;
+  stroke-width: 4.5;
+  stroke-linecap: round;
+  stroke-linejoin: round;
+}
+
 .drift-left { --lean: -6px }
 .drift-stay { --lean: 0px }
 .drift-right { --lean: 6px }

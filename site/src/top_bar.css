@@ -1,4 +1,11 @@
-header { z-index: 1; display: flex; align-items: center; justify-content: space-between; padding: 0.75rem 1.5rem 0 }
+header {
+  z-index: 1;
+  display: flex;
+  align-items: center;
+  justify-content: space-between;
+  padding: 0.75rem 1.5rem 0;
+}
+
 h1 { margin: 0; font-size: 1.5rem; font-style: italic; white-space: nowrap }
 nav { display: flex; gap: 0.4rem }
 button { border: 1px solid #2b211833; background: var(--paper); color: var(--ink) }

@@ -2,6 +2,7 @@
 import ./game { Game }
 import ./letters { count_changes, spell, total_weight }
 import ./level { Forecast, Level, Refusal }
+import ./route { Route }
 import ./words { is_word, longest_word }
 
 pub fn describe_forecast(forecast: Forecast) -> Text {
@@ -67,4 +68,9 @@ pub fn verdict(game: Game) -> Text {
   help = if game.is_helped { ", with a hint" } else { "" }
   "{spell(left)} and {spell(right)} weigh {total_weight(left)} each. "
     + "You took {game.route.moves().with_noun("move", "moves")}, {score}{help}."
+}
+
+// The space in each level is one that doesn't break, so a line never ends between its two words.
+pub fn describe_route(route: Route) -> Text {
+  route.levels.map(level => level.text().replace(" ", "\u{a0}")).join(" → ")
 }
