@@ -20,7 +20,15 @@ pub type Game {
   claim @draft.size == @route.end().letters.size
   claim count_changes(@route.end().letters, @draft) <= 2
 
+// Playing changes the moves and the pencilled letters, but not the puzzle or the mark of a hint.
+spec fn is_same_attempt(before: Game, after: Game) -> Bool {
+  after.puzzle == before.puzzle and after.is_helped == before.is_helped
+}
+
 pub fn Game.new(puzzle: Puzzle) -> Game {
+  claim result.puzzle == puzzle and result.route.moves() == 0 and not result.is_helped
+  claim result.draft == puzzle.start().letters
+
   Game { puzzle, route: Route(puzzle.start()), draft: puzzle.start().letters }
 }
 
@@ -29,12 +37,18 @@ pub fn Game.level(self) -> read Level { @route.end() }
 pub fn Game.moves_left(self) -> Int { @puzzle.allowance - @route.moves() }
 
 pub fn Game.stage(self) -> Stage {
+  claim (result == :solved) == @level().is_solved()
+  claim (result == :playing) == (not @level().is_solved() and @route.moves() < @puzzle.allowance)
+
   if @level().is_solved() { :solved } else if @moves_left() == 0 { :out_of_moves } else { :playing }
 }
 
 // There's a star for straightening the shelf, one for making par, and one for needing no hint.
 pub fn Game.stars(self) -> Int {
   claim 0 <= result <= most_stars and (result > 0) == @level().is_solved()
+  claim if @level().is_solved() {
+    result == 1 + Int(@route.moves() <= @puzzle.solution.moves()) + Int(not @is_helped)
+  }
 
   if @stage() != :solved { return 0 }
   [true, @route.moves() <= @puzzle.par(), not @is_helped].count(is_earned => is_earned)
@@ -52,7 +66,7 @@ pub fn Game.pencil(edit self, at: Int, letter: Letter) -> Bool {
     == (old @stage() == :playing
       and range_list(0, wanted.size).count(place => (old @level()).letters[place] != wanted[place])
         <= 2)
-  claim identical(@route, old @route)
+  claim identical(@route, old @route) and is_same_attempt(old self, self)
   claim if result { @draft == wanted } else { identical(self, old self) }
 
   var draft = copy @draft
@@ -64,15 +78,22 @@ pub fn Game.pencil(edit self, at: Int, letter: Letter) -> Bool {
 
 pub fn Game.erase(edit self, at: Int) {
   require 0 <= at < @draft.size
+  claim identical(@route, old @route) and is_same_attempt(old self, self)
 
   _ = @pencil(at, @level().letters[at])
 }
 
-pub fn Game.erase_all(edit self) { @draft = @level().letters }
+pub fn Game.erase_all(edit self) {
+  claim @draft == @level().letters
+  claim identical(@route, old @route) and is_same_attempt(old self, self)
+
+  @draft = @level().letters
+}
 
 // Pencils in a whole row in place of what's there, as far as a move may change it.
 pub fn Game.pencil_row(edit self, letters: [Letter]) {
   require letters.size == @draft.size
+  claim identical(@route, old @route) and is_same_attempt(old self, self)
 
   @erase_all()
   for at, letter in letters { _ = @pencil(at, letter) }
@@ -93,6 +114,9 @@ pub fn Game.release(edit self) {
     @route.moves() == old @route.moves() + 1 and @level().letters == old @draft
   }
 
+  claim if succeeds { @route.levels == old @route.levels + [@level()] }
+  claim is_same_attempt(old self, self)
+
   if @stage() != :playing { fail GameOver {} }
   @route.add_move(@draft)
 }
@@ -100,7 +124,8 @@ pub fn Game.release(edit self) {
 // Takes back the last move, and gives it back to the allowance.
 pub fn Game.undo(edit self) {
   claim @route.levels == old @route.levels[..max(old @route.moves(), 1)]
-  claim @puzzle.allowance == old @puzzle.allowance
+  claim @draft == @level().letters
+  claim is_same_attempt(old self, self)
 
   var route = copy @route
   route.take_back()
@@ -109,5 +134,9 @@ pub fn Game.undo(edit self) {
 
 // A hint is held against the player until they've finished, and not just until they restart.
 pub fn Game.restarted(self) -> Game {
+  claim result.puzzle == @puzzle and result.route.moves() == 0
+  claim result.draft == @puzzle.start().letters
+  claim result.is_helped == (@is_helped and not @level().is_solved())
+
   Game { ..Game(@puzzle), is_helped: @is_helped and @stage() != :solved }
 }

@@ -45,3 +45,27 @@ test "when the moves run out the game stops, until one is undone" {
   game.undo()
   expect game.stage() == :playing and game.moves_left() == 1 and game.draft == row("myspot")
 }
+
+test "a win earns a star, with one more for par and one more for taking no hint" {
+  (moves, is_helped, stars) = each(
+    ("tippot", false, 3),
+    ("tippot", true, 2),
+    ("tospot jotpot jotbow", false, 2),
+    ("tospot jotpot jotbow", true, 1),
+    ("tospot jotpot", false, 0),
+  )
+
+  var game = tea_pot()
+  game.is_helped = is_helped
+  for letters in moves.words() { play(edit game, letters) }
+  expect game.stars() == stars
+}
+
+test "undoing a move doesn't wipe a hint" {
+  var game = tea_pot()
+  game.is_helped = true
+  play(edit game, "tospot")
+  game.undo()
+  play(edit game, "tippot")
+  expect game.stars() == 2
+}
