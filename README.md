@@ -43,6 +43,8 @@ Where the brief was open, the page decides like this.
   its 9,000 everyday words, and so do hints wherever those can still win.
 - A win earns a star, with one more for par and one more for taking no hint. Restarting doesn't
   wipe a hint, but playing again after a win does.
+- A hint belongs to its shelf, so it counts in every tab, and playing again wipes it in every tab.
+  The win has to come after the hint: an older one that's still showing in another tab won't do.
 
 ## What's proved
 

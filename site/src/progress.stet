@@ -5,9 +5,19 @@ import ./house { shelves }
 import ./puzzle { Puzzle }
 import ./route { Route }
 
-// The best result on a puzzle, and the latest attempt at it.
-data Record { stars: Int where 0 <= it <= most_stars, route: Text, is_helped: Bool }
+// The best result on a puzzle, and the latest attempt at it in any tab.
+data Record {
+  stars: Int where 0 <= it <= most_stars,
+  route: Text,
+  is_helped: Bool,
+  // A hint has been taken since the last win, so there's nothing yet that can wipe it.
+  has_fresh_hint: Bool = false,
+}
+
 Record is Json
+
+// What the player has done to a game, or in the case of a restart, has asked for.
+pub type Deed = play | hint | restart
 
 // Records and the bookmark go by a puzzle's name, so shelves can be added or reordered later.
 pub type Progress { records: Map<Text, Record> = Map(), pub bookmark: Text = "" }
@@ -17,25 +27,52 @@ pub fn Progress.new() -> Progress { Progress {} }
 
 pub fn Progress.stars(self, name: Str) -> Int { @records.get(name)?.stars else 0 }
 
-pub fn Progress.note(edit self, game: Game) {
+pub fn Progress.has_fresh_hint(self, name: Str) -> Bool {
+  @records.get(name)?.has_fresh_hint else false
+}
+
+pub fn Progress.is_helped(self, name: Str) -> Bool {
+  @has_fresh_hint(name) or (@records.get(name)?.is_helped else false)
+}
+
+// Records a deed, and returns the game to go on with. Another tab may have taken a hint or wiped
+// one since this game was last noted, so it's the record that says whether there is one.
+pub fn Progress.note(edit self, game: Game, deed: Deed) -> Game {
   // Playing again, however badly, never loses a star.
   claim every name, record in old @records { @stars(name) >= record.stars }
 
   name = game.puzzle.name()
-  stars = max(@stars(name), game.stars())
-  @records[name] = Record { stars, route: game.route.text(), is_helped: game.is_helped }
+  has_fresh_hint = deed == :hint or @has_fresh_hint(name)
+  var current = copy game
+  current.is_helped = @is_helped(name)
+  var noted = if deed == :restart { current.restarted() } else { current }
+  if has_fresh_hint { noted.is_helped = true }
+  @records[name] = Record {
+    stars: max(@stars(name), noted.stars()),
+    route: noted.route.text(),
+    is_helped: noted.is_helped,
+    has_fresh_hint: has_fresh_hint and noted.stage() != :solved,
+  }
+
+  noted
 }
 
-// The saved moves are played again under the rules, and dropped if they don't hold up.
+// The saved moves are played again under the rules, and dropped if they don't hold up. A hint is
+// kept either way.
 pub fn Progress.resume(self, puzzle: Puzzle) -> Game {
-  record = @records.get(puzzle.name()) else return Game(puzzle)
-  route = Route.read(record.route) else return Game(puzzle)
-  if route.start() != puzzle.start() { return Game(puzzle) }
+  var game = @replay(puzzle) else Game(puzzle)
+  game.is_helped = @is_helped(puzzle.name())
+  game
+}
+
+fn Progress.replay(self, puzzle: Puzzle) -> Game? {
+  record = try @records.get(puzzle.name())
+  route = try Route.read(record.route)
+  if route.start() != puzzle.start() { return none }
   var game = Game(puzzle)
-  game.is_helped = record.is_helped
   for level in route.levels[1..] {
     game.pencil_row(level.letters)
-    game.release() catch _ { return Game(puzzle) }
+    game.release() catch _ { return none }
   }
 
   game

@@ -12,10 +12,10 @@ fn won(number: Int) -> Game {
 
 test "the best stars are kept, along with the latest attempt" {
   var progress = Progress(), game = won(0).restarted()
-  progress.note(won(0))
+  _ = progress.note(won(0), :play)
   play(edit game, "tospot")
   game.is_helped = true
-  progress.note(game)
+  expect progress.note(game, :hint) == game
   expect progress.stars("TEA POT") == 3 and progress.house_stars() == 3
   expect progress.resume(shelves[0].puzzle) == game
   expect progress.resume(shelves[1].puzzle) == Game(shelves[1].puzzle)
@@ -35,11 +35,17 @@ test "saved moves that break the rules are dropped" {
   expect progress.resume(shelves[0].puzzle) == Game(shelves[0].puzzle)
 }
 
+test "a hint is kept even if the saved moves are dropped" {
+  var progress = Progress()
+  progress.records["TEA POT"] = Record { stars: 0, route: "TEA POT, JAR TAX", is_helped: true }
+  expect progress.resume(shelves[0].puzzle).is_helped
+}
+
 test "the next crooked shelf skips the straight ones, and wraps round" {
   var progress = Progress()
-  for number in [0, 2, 23] { progress.note(won(number)) }
+  for number in [0, 2, 23] { _ = progress.note(won(number), :play) }
   expect progress.next_crooked(2) == 3 and progress.next_crooked(23) == 1
-  for number in 0..24 { progress.note(won(number)) }
+  for number in 0..24 { _ = progress.note(won(number), :play) }
   expect progress.next_crooked(5) is none
   expect progress.straight_shelves() == 24 and progress.house_stars() == 72
 }

@@ -5,7 +5,7 @@ import ./hint { way_to_win }
 import ./letters { Letter, changed_places }
 import ./level { Level, Refusal }
 import ./places { Place, bookmark_for, bookmarked_place, shelf_at }
-import ./progress { Progress }
+import ./progress { Deed, Progress }
 import ./sound
 import ./wording
 
@@ -90,6 +90,7 @@ pub fn release() {
     return
   }
 
+  save(:play)
   if @game.stage() == :solved { sound.chime() } else { sound.glug(drift) }
   start_turn()
 }
@@ -101,6 +102,7 @@ pub fn undo() {
     select(@cursor)
   } else if @can_undo {
     @game.undo()
+    save(:play)
     start_turn()
   }
 }
@@ -110,10 +112,10 @@ pub fn give_hint() {
   if @game.stage() != :playing { return }
   @complaint = none
   if @suggestion is some(next) {
+    save(:hint)
     @game.pencil_row(next.letters)
   } else if way_to_win(@game) is some(route) {
-    @game.is_helped = true
-    save()
+    save(:hint)
     @game.erase_all()
     @suggestion = route.levels[1]
     @cursor = @marked_tiles.first() else @cursor
@@ -126,15 +128,24 @@ pub fn give_hint() {
   select(@cursor)
 }
 
-pub fn start_over() { begin(@game.restarted()) }
-
-pub fn open(destination: Place) {
-  @place = destination
-  begin(@progress.resume(@shelf.puzzle))
+pub fn start_over() {
+  save(:restart)
+  begin()
 }
 
-fn begin(fresh: Game) {
-  @game = fresh
+// The game is read inside a change, which sees what's newest even if this tab has been asleep.
+pub fn open(destination: Place) {
+  @place = destination
+  (puzzle, bookmark) = (@shelf.puzzle, bookmark_for(@place))
+  @game = @saved.change(it => {
+    it.bookmark = bookmark
+    it.resume(puzzle)
+  })
+
+  begin()
+}
+
+fn begin() {
   @cursor = 0
   start_turn()
 }
@@ -142,14 +153,13 @@ fn begin(fresh: Game) {
 fn start_turn() {
   @complaint = none
   @suggestion = none
-  save()
   if @game.stage() == :playing { select(@cursor) }
 }
 
-fn save() {
+fn save(deed: Deed) {
   (latest, bookmark) = (@game, bookmark_for(@place))
-  @saved.change(it => {
-    it.note(latest)
+  @game = @saved.change(it => {
     it.bookmark = bookmark
+    it.note(latest, deed)
   })
 }
