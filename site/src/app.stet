@@ -1,5 +1,6 @@
 import ./bench { Bench }
 import ./help { Help, Welcome }
+import ./hint
 import ./keys
 import ./rooms { Rooms }
 import ./scene { Scene }
@@ -7,6 +8,9 @@ import ./session
 import ./ticket { Ticket }
 import ./tools { Tools }
 import ./top_bar { TopBar }
+
+// No handler can get at a hint without going through the function that charges for it.
+claim never uses hint.way_to_win except [session.give_hint]
 
 view Page() {
   <div class="page light room-{session.room.name}" on.keydown={keys.press(event)}>

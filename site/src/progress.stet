@@ -38,6 +38,39 @@ pub fn Progress.is_helped(self, name: Str) -> Bool {
 // Records a deed, and returns the game to go on with. Another tab may have taken a hint or wiped
 // one since this game was last noted, so it's the record that says whether there is one.
 pub fn Progress.note(edit self, game: Game, deed: Deed) -> Game {
+  spec shelf = game.puzzle.name()
+  spec is_won = game.level().is_solved()
+  spec had_fresh_hint = old @has_fresh_hint(shelf)
+
+  // The game is left as it is, unless it's restarted.
+  claim result.puzzle == game.puzzle
+  claim if deed == :restart {
+    result.route.moves() == 0
+  } else {
+    result.route == game.route and result.draft == game.draft
+  }
+
+  // A hint is marked when it's taken, and wiped only by playing again after a later win.
+  claim result.is_helped == @is_helped(shelf)
+  claim @is_helped(shelf) == match deed {
+    :play => old @is_helped(shelf)
+    :hint => true
+    :restart => old @is_helped(shelf) and (had_fresh_hint or not is_won)
+  }
+
+  claim @has_fresh_hint(shelf) == ((deed == :hint or had_fresh_hint) and result.stars() == 0)
+
+  // Whichever tab it comes from, the first win after a hint doesn't earn all three stars.
+  claim if had_fresh_hint {
+    result.stars() < 3 and (result.stars() > 0 or @has_fresh_hint(shelf))
+  }
+
+  // The shelf keeps its best result, and no other shelf is touched.
+  claim @stars(shelf) == max(old @stars(shelf), result.stars())
+  claim every other: Text {
+    other == shelf or @records.get(other) == (old @records).get(other)
+  }
+
   // Playing again, however badly, never loses a star.
   claim every name, record in old @records { @stars(name) >= record.stars }
 
@@ -60,6 +93,8 @@ pub fn Progress.note(edit self, game: Game, deed: Deed) -> Game {
 // The saved moves are played again under the rules, and dropped if they don't hold up. A hint is
 // kept either way.
 pub fn Progress.resume(self, puzzle: Puzzle) -> Game {
+  claim result.puzzle == puzzle and result.is_helped == @is_helped(puzzle.name())
+
   var game = @replay(puzzle) else Game(puzzle)
   game.is_helped = @is_helped(puzzle.name())
   game
