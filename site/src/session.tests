@@ -1,4 +1,5 @@
 // Each tab has a game of its own, but they share a shelf's stars and the mark of its hint.
+import random
 import test_tabs { BrowserTab, css, open_blank_tab, open_tab }
 import ./player { make_move, ticket }
 
@@ -98,4 +99,73 @@ test "a win that the first version saved has its hint until it's played again" {
   tab.click("Play again")
   make_move(tab, "tip")
   expect stars_won(tab) == 3
+}
+
+type Step = hint | dawdle | finish | undo | restart | reload | reopen
+
+// A plain model of TEA POT, which is won either at once or by the long way round.
+const long_way: List<Text> = ["TEA POT", "TO SPOT", "JOT POT", "JOT BOW"]
+const short_way: List<Text> = ["TEA POT", "TIP POT"]
+
+type Hint = not_taken | taken | paid_for
+
+fn is_won(levels: [Text]) -> Bool { levels == short_way or levels == long_way }
+
+test "two tabs agree with a plain model of the moves, the hint and the stars" {
+  set_time_limit(120s)
+  var rng = random.new(each(0..16))
+  tabs = [open_tab("/"), open_tab("/")]
+  var latest: List<Text> = ["TEA POT"], hint = Hint.not_taken, best = 0
+  var games = [latest, latest]
+  for _ in 0..50 {
+    (which, step) = (rng.below(2), Step.all[rng.below(Step.all.size)])
+    tab = tabs[which]
+    edit levels = games[which]
+    was_won = is_won(levels)
+    match step {
+      :hint => {
+        if was_won { continue }
+        tab.press("?")
+        tab.press("escape")
+        hint = :taken
+      }
+      :dawdle | :finish => {
+        if was_won { continue }
+        way = if step == :finish and levels.size == 1 { short_way } else { long_way }
+        for level in way[levels.size..if step == :finish { way.size } else { levels.size + 1 }] {
+          make_move(tab, level.replace(" ", "").lower_ascii())
+          levels.push(level)
+        }
+      }
+      :undo => {
+        if was_won or levels.size == 1 { continue }
+        tab.click("Undo")
+        _ = levels.pop()
+      }
+      :restart => {
+        if levels.size == 1 { continue }
+        tab.click("Restart")
+        levels.truncate(1)
+        if was_won and hint == :paid_for { hint = :not_taken }
+      }
+      :reload => {
+        tab.reload()
+        levels = latest
+      }
+      :reopen => {
+        tab.click("Shelves")
+        tab.click("TEA POT, par 1, {best} {if best == 1 { "star" } else { "stars" }}")
+        levels = latest
+      }
+    }
+
+    latest = levels
+    stars = if is_won(levels) { 1 + Int(levels.size == 2) + Int(hint == :not_taken) } else { 0 }
+    if stars > 0 and hint == :taken { hint = :paid_for }
+    best = max(best, stars)
+    expect ticket(tab) == levels and stars_won(tab) == stars
+  }
+
+  tabs[0].click("Shelves")
+  expect tabs[0].count(css(".choice .earned")) == best
 }
