@@ -1,8 +1,31 @@
-import test_tabs { css, open_tab, wait }
+import codec
+import sha256
+import test_tabs { BrowserTab, css, open_blank_tab, open_tab, wait }
 import ./player { moves_left, ticket }
 
 fn day(offset: Int) -> Date {
   Date.parse("2027-01-01")?.plus_days(offset) else panic("no such day")
+}
+
+fn name_on(date: Str) -> Text {
+  daily_shelf(Date.parse(date) else panic("no such day")).puzzle.name()
+}
+
+// Saved games and stars go by a puzzle's words, so a change to a day's puzzle loses them. The seed,
+// the order of the draws, the weights and the word lists all decide which one it is.
+test name_on {
+  "1969-12-31" => "SHEAR HEW"
+  "2027-01-01" => "CREPT WOE"
+  "2027-01-09" => "OILED TAP"
+  "2028-02-29" => "TUTOR HUM"
+  "2038-01-20" => "MUCKS NEW"
+}
+
+test "no day of 2027 has changed its puzzle" {
+  set_time_limit(120s)
+  names = List.filled_by(365, offset => daily_shelf(day(offset)).puzzle.name())
+  expect codec.hex(sha256.sha256(names.join(", ")))
+    == "97f2af7a69059577dcf182cb34c5787cd56b81dd0e2711704b83e102b2f46015"
 }
 
 test "every day of a year has a different puzzle, whose par is three" {
@@ -50,4 +73,37 @@ test "after the daily shelf, the house carries on where it was" with test_tabs {
   expect ticket(tab) == ["TEA POT"]
   tab.click("Shelves")
   expect tab.texts(css(".tally")) == ["0 of 24 shelves straight, 0 of 72 stars"]
+}
+
+// A test's clock starts just after 09:00 UTC on March 1, 2027.
+fn open_daily_in(zone: Str) -> BrowserTab {
+  tab = open_blank_tab()
+  tab.set_time_zone(zone)
+  tab.visit("/")
+  tab.click("Daily shelf")
+  tab
+}
+
+fn heading_and_start(tab: BrowserTab) -> Text {
+  tab.texts(css(".ticket h2, .ticket .words")).join(": ")
+}
+
+test "the daily shelf goes by the player's date, and turns over at their midnight" with test_tabs {
+  (zone, tonight, tomorrow) = each(
+    ("Pacific/Honolulu", "Daily, Feb 28, 2027: FADES ARM", "Daily, Mar 1, 2027: RUG MOTTO"),
+    ("Pacific/Kiritimati", "Daily, Mar 1, 2027: RUG MOTTO", "Daily, Mar 2, 2027: NOT PACKS"),
+  )
+
+  // It's just after 23:00 in both zones.
+  tab = open_daily_in(zone)
+  expect heading_and_start(tab) == tonight
+  wait(55m)
+  tab.reload()
+  expect heading_and_start(tab) == tonight
+
+  // A game isn't taken away at midnight, but the next visit has the new day's.
+  wait(10m)
+  expect heading_and_start(tab) == tonight
+  tab.reload()
+  expect heading_and_start(tab) == tomorrow
 }
