@@ -1,4 +1,5 @@
 import test_tabs { css, open_tab, role }
+import ./helpers { play }
 import ./house { shelves }
 import ./player { make_move, notice, ticket, tiles, write }
 
@@ -12,6 +13,17 @@ test "following the hints straightens every shelf at par" {
 
     expect game.stage() == :solved and game.route.moves() == shelf.puzzle.par()
   }
+}
+
+test "a hint keeps to everyday words where those can win" {
+  // JAMS BOCK wins as soon, and comes first in the full list.
+  expect way_to_win(Game(shelves[1].puzzle))?.text() == "JAM SPOON, JAMS BOON, JAMS BODY"
+}
+
+test "a hint falls back on the rarer words where it has to" {
+  var game = Game(shelves[1].puzzle)
+  play(edit game, "jamspeon")
+  expect way_to_win(game)?.text() == "JAMS PEON, AIMS PEON"
 }
 
 test "a hint marks the tiles, then pencils them in, and costs a star" with test_tabs {

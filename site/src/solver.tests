@@ -1,3 +1,4 @@
+import random
 import ./helpers { level_of, row }
 
 fn solution(start: Str, most_moves: Size, vocabulary: Vocabulary = :full) -> Route? {
@@ -50,6 +51,42 @@ test "it finds a shortest solution, and none when a move is missing" {
   expect solution(start, shortest + 2)?.moves() == shortest
   expect solution(start, shortest - 1) is none
 }
+
+// A plain breadth-first search, which follows every move, however far from the center it leads.
+fn fewest_moves(edit solver: Solver, start: Level, most_moves: Int) -> Int? {
+  var levels: List<Level> = [start], seen = Set.of([start])
+  for moves in 0..=most_moves {
+    if levels.any(level => level.is_solved()) { return moves }
+    if moves == most_moves { break }
+    var further = List<Level>()
+    for level in levels {
+      for next in solver.next_levels(level, 99) {
+        if not seen.has(next) { further.push(next) }
+        seen.add(next)
+      }
+    }
+
+    levels = further
+  }
+
+  none
+}
+
+test "with no move to spare, it wins whenever a search without pruning does" {
+  set_time_limit(120s)
+  (left, right) = each((1, 5), (2, 4), (3, 3), (4, 2), (5, 1), (2, 6), (5, 3), (6, 2), (4, 6))
+  var solver = Solver(:full), rng = random.new(left * 10 + right)
+  (lefts, rights) = (words_of_size(left, :full), words_of_size(right, :full))
+  for _ in 0..12 {
+    letters = copy lefts[rng.below(lefts.size)] + rights[rng.below(rights.size)]
+    start = Level.of(letters, left) else panic("not words")
+    fewest = fewest_moves(edit solver, start, 4)
+    expect solver.solve(start, Size(fewest else 4))?.moves() == fewest
+  }
+}
+
+// The bubble starts two places from the center, so the pruning comes into play at once.
+expect solution("my rooted", 4)?.moves() == 4 and solution("my rooted", 3) is none
 
 expect solution("jar tax", 0)?.moves() == 0
 expect solution("rhythm quiz", 7) is none
