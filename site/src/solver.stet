@@ -1,9 +1,11 @@
 // Finds the shortest way to straighten a level. The search only proposes rows of letters, and each
 // goes through the same rules as a player's move.
 import ./letters { Letter, count_changes }
-import ./level { Drift, Level, forecast, most_changes }
+import ./level { Drift, Level, forecast, is_move, most_changes }
 import ./route { Route }
-import ./words { Vocabulary, words_of_size }
+import ./words { Vocabulary, is_word, words_of_size }
+
+part proofs/solver
 
 data Neighbor { word: List<Letter>, changes: Int }
 
@@ -12,6 +14,15 @@ pub type Solver {
   vocabulary: Vocabulary,
   words: Map<Int, List<List<Letter>>> = Map(),
   neighbors: Map<List<Letter>, List<Neighbor>> = Map(),
+}
+  claim every size, words in @words { lists_all(words, size, @vocabulary) }
+  claim every piece, near in @neighbors { lists_near(near, piece, @vocabulary) }
+
+// A legal move that leaves two of the vocabulary's words.
+pub spec fn is_step(from: Level, to: Level, vocabulary: Vocabulary) -> Bool {
+  is_move(from, to)
+    and is_word(to.letters[..to.bubble], vocabulary: vocabulary)
+    and is_word(to.letters[to.bubble..], vocabulary: vocabulary)
 }
 
 pub fn Solver.new(vocabulary: Vocabulary) -> Solver { Solver { vocabulary } }
@@ -75,12 +86,28 @@ fn Solver.next_levels(edit self, level: Level, moves_left: Int) -> List<Level> {
 }
 
 fn Solver.levels_after(edit self, level: Level, drift: Drift) -> List<Level> {
+  claim @vocabulary == old @vocabulary
+  claim every next in result { is_step(level, next, @vocabulary) }
+  claim every next: Level {
+    if is_step(level, next, @vocabulary) and next.bubble == level.bubble + drift.step {
+      result.has(next)
+    }
+  }
+
   bubble = level.bubble + drift.step
   lefts = @words_near(level.letters[..bubble])
   rights = @words_near(level.letters[bubble..])
   var found = List<Level>()
-  for left in lefts {
-    for right in rights {
+  for left_at, left in lefts {
+    invariant every next in found { is_step(level, next, @vocabulary) }
+    invariant every done in lefts[..left_at] { covers(found, level, bubble, done, rights) }
+
+    for right_at, right in rights {
+      invariant every next in found { is_step(level, next, @vocabulary) }
+      invariant every done in lefts[..left_at] { covers(found, level, bubble, done, rights) }
+      invariant covers(found, level, bubble, left, rights[..right_at])
+
+      proof changes_add_up(level.letters, left.word, right.word)
       if left.changes + right.changes > most_changes { break }
       letters = copy left.word + right.word
       if forecast(letters, level.bubble).drift != drift { continue }
@@ -88,15 +115,34 @@ fn Solver.levels_after(edit self, level: Level, drift: Drift) -> List<Level> {
     }
   }
 
+  prove every next: Level {
+    if is_step(level, next, @vocabulary) and next.bubble == bubble { found.has(next) }
+  } by {
+    is_covered(found, level, next, lefts, rights, @vocabulary)
+  }
+
   found
 }
 
 // Returns the words that one move could make of `piece`, with the nearest first.
 fn Solver.words_near(edit self, piece: [Letter]) -> List<Neighbor> {
+  claim @vocabulary == old @vocabulary and lists_near(result, piece, @vocabulary)
+
   if @neighbors.get(piece) is some(known) { return known }
   if not @words.has(piece.size) { @words[piece.size] = words_of_size(piece.size, @vocabulary) }
   var near = List<Neighbor>()
-  for word in @words[piece.size] {
+  for at, word in @words[piece.size] {
+    invariant every neighbor in near {
+      is_near(neighbor.word, piece, @vocabulary)
+        and neighbor.changes == count_changes(piece, neighbor.word)
+    }
+
+    invariant every done in @words[piece.size][..at] {
+      if count_changes(piece, done) <= 2 {
+        near.has(Neighbor { word: done, changes: count_changes(piece, done) })
+      }
+    }
+
     changes = count_changes(piece, word)
     if changes <= most_changes { near.push(Neighbor { word, changes }) }
   }
