@@ -75,31 +75,27 @@ fn Solver.search(edit self, start: Level, limit: Size) -> Route? {
   spec is_winnable = can_win(start, limit, vocabulary)
   var routes: List<Route> = [Route(start)], seen = Set.of([start])
   for moves in 0..limit {
-    invariant @vocabulary == vocabulary
     invariant are_under_way(routes, start, moves, limit, vocabulary)
-    invariant every level in seen { not can_win(level, limit - moves - 1, vocabulary) }
     invariant if is_winnable { any_can_win(routes, limit - moves, vocabulary) }
+
+    // The tighter limits have failed, so coming back to a level never leaves enough moves.
+    invariant every level in seen { not can_win(level, limit - moves - 1, vocabulary) }
 
     spec left = limit - moves - 1
     proof fewer_moves_are_no_help(left - 1, left, vocabulary)
     var longer_routes = List<Route>()
     for route_at, route in routes {
-      invariant @vocabulary == vocabulary
       invariant are_under_way(longer_routes, start, moves + 1, limit, vocabulary)
-      invariant is_accounted_for(seen, longer_routes, left, vocabulary)
       invariant if any_can_win(routes[..route_at], left + 1, vocabulary) {
         any_can_win(longer_routes, left, vocabulary)
       }
 
       nexts = @next_levels(route.end(), limit - moves)
-      for next_at, next in nexts {
-        invariant are_under_way(longer_routes, start, moves + 1, limit, vocabulary)
+      for next in nexts {
         invariant is_accounted_for(seen, longer_routes, left, vocabulary)
         invariant if any_can_win(routes[..route_at], left + 1, vocabulary) {
           any_can_win(longer_routes, left, vocabulary)
         }
-
-        invariant every done in nexts[..next_at] { seen.has(done) }
 
         if seen.has(next) { continue }
         seen.add(next)
@@ -129,8 +125,6 @@ fn Solver.next_levels(edit self, level: Level, moves_left: Int) -> List<Level> {
 
   var found = List<Level>()
   for at, drift in Drift.all {
-    invariant @vocabulary == old @vocabulary
-    invariant every next in found { is_step(level, next, @vocabulary) }
     invariant every next: Level {
       if is_step(level, next, @vocabulary)
           and can_win(next, moves_left - 1, @vocabulary)
@@ -165,7 +159,6 @@ fn Solver.levels_after(edit self, level: Level, drift: Drift) -> List<Level> {
   rights = @words_near(level.letters[bubble..])
   var found = List<Level>()
   for left_at, left in lefts {
-    invariant every next in found { is_step(level, next, @vocabulary) }
     invariant every done in lefts[..left_at] { covers(found, level, bubble, done, rights) }
 
     for right_at, right in rights {

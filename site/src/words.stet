@@ -52,10 +52,6 @@ fn check_order(words: [u8], size: Int) -> Bool {
   claim if result { is_in_order(words, size) }
 
   for at in 1..words.size / size {
-    invariant every later in 1..at {
-      every earlier in 0..later { word_at(words, size, earlier) < word_at(words, size, later) }
-    }
-
     if word_at(words, size, at - 1) >= word_at(words, size, at) { return false }
   }
 
@@ -92,25 +88,9 @@ fn search(words: [u8], size: Int, wanted: [u8]) -> Bool {
 
   var low = 0, high = words.size / size
   while low < high {
-    invariant 0 <= low <= high <= words.size / size
-    invariant every at in 0..low { word_at(words, size, at) < wanted }
-    invariant every at in high..words.size / size { wanted < word_at(words, size, at) }
-
     middle = (low + high) / 2
     word = word_at(words, size, middle)
-    prove every at in 0..middle { word_at(words, size, at) < word } by {
-      comes_before(words, size, at, middle)
-    }
-
-    prove every at in middle + 1..words.size / size { word < word_at(words, size, at) } by {
-      comes_before(words, size, middle, at)
-    }
-
-    if word == wanted {
-      proof found_at(words, size, middle)
-      return true
-    }
-
+    if word == wanted { return true }
     if word < wanted { low = middle + 1 } else { high = middle }
   }
 
@@ -127,14 +107,4 @@ pub fn words_of_size(size: Int, vocabulary: Vocabulary) -> List<List<Letter>> {
   if size < 1 or size > longest_word { return [] }
   words = packed(vocabulary, size)
   List.filled_by(words.size / size, at => word_at(words, size, at).map(byte => Letter(byte)))
-}
-
-proof fn comes_before(words: [u8], size: Int, earlier: Int, later: Int) {
-  require size > 0 and is_in_order(words, size) and 0 <= earlier < later < words.size / size
-  claim word_at(words, size, earlier) < word_at(words, size, later)
-}
-
-proof fn found_at(words: [u8], size: Int, at: Int) {
-  require size > 0 and 0 <= at < words.size / size
-  claim is_among(words, size, word_at(words, size, at))
 }

@@ -32,10 +32,7 @@ proof fn wins_from_each_level(route: Route, at: Int, vocabulary: Vocabulary) {
   claim can_win(route.levels[at], route.moves() - at, vocabulary)
   decreases route.moves() - at
 
-  if at < route.moves() {
-    wins_from_each_level(route, at + 1, vocabulary)
-    prove is_step(route.levels[at], route.levels[at + 1], vocabulary)
-  }
+  if at < route.moves() { wins_from_each_level(route, at + 1, vocabulary) }
 }
 
 proof fn every_win_is_longer(start: Level, moves: Int, vocabulary: Vocabulary) {
@@ -175,11 +172,6 @@ proof fn changes_add_up(before: [Letter], left: [Letter], right: [Letter]) {
   spec rest = before[left.size..]
   claim range_list(0, before.size).count(at => before[at] != after[at])
     == count_changes(before[..left.size], left) + count_changes(rest, right)
-
-  prove every size in 0..=left.size {
-    range_list(0, size).count(at => before[at] != after[at])
-      == range_list(0, size).count(at => before[..left.size][at] != left[at])
-  }
 
   prove every size in 0..=right.size {
     range_list(0, left.size + size).count(at => before[at] != after[at])
