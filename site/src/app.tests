@@ -62,3 +62,11 @@ test "clicking and typing at random never breaks the page" {
   set_time_limit(120s)
   open_tab("/").run_random_steps(100)
 }
+
+test "a daily game that the first version saved is picked up" {
+  tab = open_blank_tab()
+  record = `{"stars":0,"route":"RUG MOTTO, BUG MOTTO","is_helped":false}`
+  tab.store(:local, "progress", `{"bookmark":"daily","records":{"RUG MOTTO":` + record + "}}")
+  tab.visit("/")
+  expect ticket(tab) == ["RUG MOTTO", "BUG MOTTO"] and moves_left(tab) == "4 moves left"
+}

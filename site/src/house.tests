@@ -21,3 +21,16 @@ expect Room.all.all(room => shelves.count(entry => entry.room == room) == 6)
 
 // Progress is saved under a puzzle's name.
 expect Set.of(shelves.map(entry => entry.puzzle.name())).size == shelves.size
+
+test "no shelf has changed the name that its stars are saved under" {
+  released = """
+    TEA POT, JAM SPOON, HOT SCONE, OX TAIL, PIE CRUST, MY CAKE
+    WAX SEALS, OAK CHAIR, SPARE KEY, MAP CHEST, SIX BOOKS, CHESS SET
+    NEW SHOOT, BAY TREES, RED ROSES, GREEN PEA, SWEET PEA, GARDEN HOSE
+    JACK PLANES, WOOD MALLET, PINE PLANKS, STEADY HAND, SPIRIT LAMP, GLUE BOTTLE
+    """
+
+  for line in released.lines() {
+    for name in line.split_text(", ") { expect shelves.any(entry => entry.puzzle.name() == name) }
+  }
+}

@@ -21,11 +21,36 @@ test "the best stars are kept, along with the latest attempt" {
   expect progress.resume(shelves[1].puzzle) == Game(shelves[1].puzzle)
 }
 
+test "every shelf is resumed just as it was left, after each move of its solution" {
+  for shelf in shelves {
+    var progress = Progress(), game = Game(shelf.puzzle)
+    for level in shelf.puzzle.solution.levels[1..] {
+      game.pencil_row(level.letters)
+      game.release()
+      _ = progress.note(game, :play)
+      expect json.decode<Progress>(json.encode(progress)).resume(shelf.puzzle) == game
+    }
+  }
+}
+
+test "one star makes a shelf straight, and an unfinished game doesn't" {
+  var progress = Progress(), game = Game(shelves[0].puzzle)
+  for letters in ["tospot", "jotpot"] { play(edit game, letters) }
+  _ = progress.note(game, :hint)
+  expect not progress.has_any_star() and progress.straight_shelves() == 0
+  expect progress.next_crooked(0) == 0
+  play(edit game, "jotbow")
+  expect progress.note(game, :play).stars() == 1
+  expect progress.has_any_star() and progress.straight_shelves() == 1
+  expect progress.next_crooked(0) == 1
+}
+
 test "saved moves that break the rules are dropped" {
   route = each(
     "",
     "TEA POT, JAR TAX",
     "TO SPOT, JOT POT",
+    "TAP POT, TIP POT",
     "TEA POT, TIP POT, TOP POT",
     "TEA POT, TO SPOT, MY SPOT, MY SHOT, MY SPOT",
   )
@@ -45,6 +70,8 @@ test "the next crooked shelf skips the straight ones, and wraps round" {
   var progress = Progress()
   for number in [0, 2, 23] { _ = progress.note(won(number), :play) }
   expect progress.next_crooked(2) == 3 and progress.next_crooked(23) == 1
+  for number in 2..23 { _ = progress.note(won(number), :play) }
+  expect progress.next_crooked(2) == 1
   for number in 0..24 { _ = progress.note(won(number), :play) }
   expect progress.next_crooked(5) is none
   expect progress.straight_shelves() == 24 and progress.house_stars() == 72

@@ -101,6 +101,14 @@ test "a win that the first version saved has its hint until it's played again" {
   expect stars_won(tab) == 3
 }
 
+test "a new tab opens at the shelf that was last played on, in any tab" {
+  first = open_tab("/")
+  second = open_tab("/")
+  second.click("Daily shelf")
+  make_move(first, "tos")
+  expect ticket(open_tab("/")) == ["TEA POT", "TO SPOT"]
+}
+
 type Step = hint | dawdle | finish | undo | restart | reload | reopen
 
 // A plain model of TEA POT, which is won either at once or by the long way round.
