@@ -1,5 +1,5 @@
 import test_tabs { css, open_tab }
-import ./player { make_move, notice, tile, tiles, totals, write }
+import ./player { make_move, notice, ticket, tile, tiles, totals, write }
 
 with test_tabs
 
@@ -99,4 +99,16 @@ test "every key shows its letter's weight" {
   tab = open_tab("/")
   expect tab.texts(css(".key b")).join("") == "QWERTYUIOPASDFGHJKLZXCVBNM"
   expect tab.texts(css(".key small")).join("") == "85122511131235338528838523"
+}
+
+test "an Enter that's held down makes no second move" {
+  tab = open_tab("/")
+  write(tab, "tos")
+  tab.key_down("enter")
+  write(tab, "jot")
+  tab.key_repeat("enter")
+  expect ticket(tab) == ["TEA POT", "TO SPOT"]
+  tab.key_up("enter")
+  tab.press("enter")
+  expect ticket(tab) == ["TEA POT", "TO SPOT", "JOT POT"]
 }

@@ -74,3 +74,41 @@ test "Undo doesn't give back the star that a hint cost" with test_tabs {
   make_move(tab, "tip")
   expect ticket(tab) == ["TEA POT", "TIP POT"] and tab.is_visible(role(:img, "2 of 3 stars"))
 }
+
+test "undoing a move takes away the hint that was for it" with test_tabs {
+  tab = open_tab("/")
+  make_move(tab, "tos")
+  tab.click("Hint")
+  expect tab.count(css(".pointer")) == 2
+  tab.click("Undo")
+  expect tab.count(css(".pointer")) == 0
+  for key in ["?", "?"] { tab.press(key) }
+  expect tiles(tab) == "TEAEAT"
+}
+
+test "the key for a hint does nothing once the shelf is straight" with test_tabs {
+  tab = open_tab("/")
+  make_move(tab, "tip")
+  tab.press("?")
+  expect tab.is_visible(role(:img, "3 of 3 stars"))
+  tab.reload()
+  expect tab.is_visible(role(:img, "3 of 3 stars"))
+}
+
+test "a hint in rarer words can be followed to a win" with test_tabs {
+  tab = open_tab("/")
+  tab.click("Shelves")
+  tab.click("JAM SPOON, par 2, 0 stars")
+  make_move(tab, "jamspe")
+  for key in ["?", "?", "enter"] { tab.press(key) }
+  expect ticket(tab) == ["JAM SPOON", "JAMS PEON", "AIMS PEON"] and tab.is_visible("Dead level!")
+}
+
+test "a dead end is reported, even with moves to spare" with test_tabs {
+  tab = open_tab("/")
+  tab.click("Shelves")
+  tab.click("JAM SPOON, par 2, 0 stars")
+  make_move(tab, "jambn")
+  tab.click("Hint")
+  expect notice(tab) == "It can't be done from here in 3 moves. Try Undo."
+}

@@ -18,6 +18,18 @@ test "a shelf can be left half done, and picked up again" {
   expect ticket(tab) == ["TEA POT", "TO SPOT"] and tiles(tab) == "TOSPOT"
 }
 
+test "Next shelf goes on from this one, and not back to one that was skipped" {
+  tab = open_tab("/")
+  expect tab.texts(css(".ticket h2")) == ["Kitchen, shelf 1"]
+  tab.click("Shelves")
+  tab.click("JAM SPOON, par 2, 0 stars")
+  for letters in ["yam", "yamssoon", "yamsdown"] { make_move(tab, letters) }
+  expect tab.texts(css(".verdict"))
+    == ["YAMS and DOWN weigh 11 each. You took 3 moves, 1 over par."]
+  tab.click("Next shelf")
+  expect ticket(tab) == ["HOT SCONE"]
+}
+
 test "typing behind the list changes nothing" {
   tab = open_tab("/")
   write(tab, "s")
@@ -57,4 +69,13 @@ test "the whole house can be straightened, one shelf after another" {
   }
 
   expect tab.texts(css(".tally")) == ["24 of 24 shelves straight, 72 of 72 stars"]
+
+  // The daily shelf isn't part of the house.
+  tab.press("escape")
+  tab.click("Daily shelf")
+  for _ in 0..3 {
+    for key in ["?", "?", "enter"] { tab.press(key) }
+  }
+
+  expect tab.is_visible("Dead level!")
 }
