@@ -27,6 +27,9 @@ pub fn way_to_win(game: Game) -> Route? {
 
   var everyday = Solver(:everyday)
   if everyday.solve(game.level(), game.moves_left()) is some(route) { return route }
+
+  // Any legal move leaves words of the full list, so this search leaves nothing out.
+  prove every other: Route { keeps_to(other, :full) }
   var full = Solver(:full)
   full.solve(game.level(), game.moves_left())
 }

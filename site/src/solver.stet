@@ -91,7 +91,9 @@ fn Solver.search(edit self, start: Level, limit: Size) -> Route? {
       }
 
       nexts = @next_levels(route.end(), limit - moves)
-      for next in nexts {
+      for next_at, next in nexts {
+        // A move that can win ends up in `seen`, where it's accounted for.
+        invariant every done in nexts[..next_at] { seen.has(done) }
         invariant is_accounted_for(seen, longer_routes, left, vocabulary)
         invariant if any_can_win(routes[..route_at], left + 1, vocabulary) {
           any_can_win(longer_routes, left, vocabulary)
@@ -104,6 +106,11 @@ fn Solver.search(edit self, start: Level, limit: Size) -> Route? {
         prove longer.end() == next
         if longer.end().is_solved() { return longer }
         longer_routes.push(longer)
+      }
+
+      // If this route can win, then so can one of its next levels, or a route that got there first.
+      prove if can_win(route.end(), left + 1, vocabulary) {
+        any_can_win(longer_routes, left, vocabulary)
       }
     }
 
