@@ -48,31 +48,59 @@ Where the brief was open, the page decides like this.
 
 ## What's proved
 
-These hold for every input. They take the word list and each letter's weight as given.
+These hold for every input, whenever the call returns. They take the word list and each letter's
+weight as given.
 
 - A move is accepted exactly when rules 2 to 4 allow it and it changes something, and it leaves the
   letters and the bubble where those rules say. The bubble never jumps or goes toward the heavier
   side.
-- A game holds only legal moves from its puzzle's start, and never more than its allowance. A
-  refused move changes nothing, and undoing a move takes back just that one.
+- Looking a word up finds it exactly when it's in the built list, which is the one that the solver
+  reads.
+- A game holds only legal moves from its puzzle's start, and never more than its allowance, which is
+  par plus two. A refused move changes nothing, and undoing a move takes back just that one.
 - A level counts as solved exactly when its two words have the same length and the same weight. The
   winning move is always a tie.
 - No puzzle can exist, in the house or on any day, without a legal solution within its allowance.
-  The house's solutions are played through when the page is built, and a day's when it's opened.
-- Any way to win that's found for a hint is legal, starts where the player is and fits in the moves
-  that are left.
+- The solver misses nothing. If its words can win within the limit, it finds a shortest way, for all
+  its pruning and whatever it remembers from earlier searches.
+- The search for a hint comes back empty only if no run of legal moves can win in the moves that are
+  left. What it finds is legal, starts where the player is and fits in those moves. If everyday
+  words can win, it's one of their shortest ways.
+- A daily puzzle's par is three, nothing beats it even with the rarer words, and its solution is all
+  in everyday words.
+- A win earns one star, one more for par and one more if no hint is marked. Anything else earns
+  none. Pencilling, moving and undoing leave the mark of a hint alone.
+- Whichever tab's game is recorded, a shelf's hint stays marked until it's played again after a
+  later win, and then it's wiped. The first win that's recorded after a hint never earns three
+  stars. A game that's resumed has its shelf's mark, even if its saved moves had to be dropped.
+- Recording a game keeps the better of its stars and the shelf's, and touches no other shelf.
 - The slope that's worked out for the shelf is zero only when the puzzle is solved, and otherwise
   leans toward the heavier side, if there is one.
-- Recording a game never lowers the stars that a shelf already has.
+
+The proofs stop at the handlers and the browser's storage. The compiler checks that only the Hint
+handler asks for a way to win, but that each handler records what it did is only tested.
+
+## What's checked as it runs
+
+- When the page is built, the house's solutions are played through, and the word lists are checked
+  to be in order with no word twice. A mistake in either stops the build.
+- A day's solution is played through when it's opened, and so are a saved game's moves.
 
 ## What's only tested
 
-- Looking a word up, and the weight of each letter.
-- That the solver misses nothing, which is what par and "It can't be done from here" rely on. Its
-  moves are compared with trying every pair of letters, on six levels.
+- The weight of each letter, and that the built lists hold just the words in the two text files.
+- That no shelf in the house can be won in less than its par, and that its solution is in everyday
+  words. A test runs the proved solver on all 24.
 - That a daily puzzle is always found. A year of dates is tried, and some generated ones.
-- Everything on the screen: the handlers, the figures and the drawing, saving and reloading, two
-  tabs at once, and fitting a phone. One test plays all 24 shelves from the keyboard.
+- That the daily shelf goes by the player's own date, on both sides of UTC and across midnight.
+- That no puzzle changes the words that its saved game goes by. The house's 24 names are pinned, and
+  so are all the days of 2027 and a few others. Editing a word list can change a day's puzzle.
+- That saved moves are read back as they were, and which shelf comes next.
+- Two tabs at once, which are compared with a plain model over 16 runs of random steps. They share
+  a hint through the browser's storage, so they may not if it's full, or if both save within a few
+  milliseconds.
+- Everything on the screen: the handlers, the figures and the drawing, saving and reloading, and
+  fitting a phone. One test plays all 24 shelves from the keyboard.
 
 No test listens to the sounds, and the page hasn't been tried with a screen reader.
 
@@ -84,6 +112,7 @@ It's all in site/src, and each file's tests are beside it.
 |-|-|
 | letters, words, level, route, puzzle, game, tilt, progress | The rules and their claims, with no vars or views |
 | solver, hint, house, daily, places | The puzzles, and the search that makes and checks them |
+| proofs/solver | The lemmas behind the solver's claims |
 | session, keys, sound, wording | The state, what changes it, and what the page says |
 | scene, spirit_level, ornaments, cat, geometry | The SVG drawing |
 | app, top_bar, bench, ticket, tools, ending, rooms, help, panel, stars | The HTML around it |
