@@ -52,7 +52,8 @@ pub fn Solver.solve(edit self, start: Level, most_moves: Size) -> Route? {
 
   // A tight limit rules out most moves at once, which more than pays for searching again.
   for too_few in 0..most_moves {
-    invariant @vocabulary == old @vocabulary and not can_win(start, too_few, @vocabulary)
+    // Nothing shorter has won, so the first way that's found is a shortest one.
+    invariant not can_win(start, too_few, @vocabulary)
 
     proof every_win_is_longer(start, too_few, @vocabulary)
     if @search(start, too_few + 1) is some(route) { return route }
@@ -95,9 +96,6 @@ fn Solver.search(edit self, start: Level, limit: Size) -> Route? {
         // A move that can win ends up in `seen`, where it's accounted for.
         invariant every done in nexts[..next_at] { seen.has(done) }
         invariant is_accounted_for(seen, longer_routes, left, vocabulary)
-        invariant if any_can_win(routes[..route_at], left + 1, vocabulary) {
-          any_can_win(longer_routes, left, vocabulary)
-        }
 
         if seen.has(next) { continue }
         seen.add(next)
@@ -166,8 +164,6 @@ fn Solver.levels_after(edit self, level: Level, drift: Drift) -> List<Level> {
   rights = @words_near(level.letters[bubble..])
   var found = List<Level>()
   for left_at, left in lefts {
-    invariant every done in lefts[..left_at] { covers(found, level, bubble, done, rights) }
-
     for right_at, right in rights {
       invariant every next in found { is_step(level, next, @vocabulary) }
       invariant every done in lefts[..left_at] { covers(found, level, bubble, done, rights) }

@@ -161,8 +161,10 @@ proof fn is_covered(
   (left, right) = (next.letters[..next.bubble], next.letters[next.bubble..])
   prove next.letters == left + right
   changes_add_up(from.letters, left, right)
+
+  // The two sides' changes add up to two at most, so neither has more.
   prove is_near(left, from.letters[..next.bubble], vocabulary)
-  prove is_near(right, from.letters[next.bubble..], vocabulary)
+    and is_near(right, from.letters[next.bubble..], vocabulary)
 }
 
 proof fn changes_add_up(before: [Letter], left: [Letter], right: [Letter]) {
