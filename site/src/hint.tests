@@ -112,3 +112,12 @@ test "a dead end is reported, even with moves to spare" with test_tabs {
   tab.click("Hint")
   expect notice(tab) == "It can't be done from here in 3 moves. Try Undo."
 }
+
+test "following the hints makes par, where only a rarer word can" with test_tabs {
+  tab = open_tab("/")
+  tab.click("Shelves")
+  tab.click("SPARE KEY, par 2, 0 stars")
+  make_move(tab, "sparever")
+  for key in ["?", "?", "enter"] { tab.press(key) }
+  expect tab.is_visible(role(:img, "2 of 3 stars")) and ticket(tab).size == 3
+}
