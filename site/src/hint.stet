@@ -18,6 +18,15 @@ pub fn way_to_win(game: Game) -> Route? {
     }
   }
 
+  // A hint costs its own star and no other, so it makes par if any run of legal moves still could.
+  claim every other: Route {
+    if other.start() == game.level()
+        and other.end().is_solved()
+        and game.route.moves() + other.moves() <= game.puzzle.par() {
+      result is some(route) and game.route.moves() + route.moves() <= game.puzzle.par()
+    }
+  }
+
   // If everyday words can win, it's one of their shortest ways.
   claim every other: Route {
     if wins_from(game.level(), other, :everyday) and other.moves() <= game.moves_left() {
