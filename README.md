@@ -40,7 +40,7 @@ Where the brief was open, the page decides like this.
 - Both sides may be the same word.
 - There are about 15,500 built-in words, of one to six letters. The list was written for this page,
   and not taken from a dictionary, so it has gaps and may have the odd mistake. Solutions keep to
-  its 9,000 everyday words, and so do hints wherever those can still win.
+  its 9,000 everyday words, and so do hints, unless it takes a rarer one to win or to make par.
 - A win earns a star, with one more for par and one more for taking no hint. Restarting doesn't
   wipe a hint, but playing again after a win does.
 - A hint belongs to its shelf, so it counts in every tab, and playing again wipes it in every tab.
@@ -64,8 +64,9 @@ weight as given.
 - The solver misses nothing. If its words can win within the limit, it finds a shortest way, for all
   its pruning and whatever it remembers from earlier searches.
 - The search for a hint comes back empty only if no run of legal moves can win in the moves that are
-  left. What it finds is legal, starts where the player is and fits in those moves. If everyday
-  words can win, it's one of their shortest ways.
+  left. What it finds is legal, starts where the player is and fits in those moves. It makes par if
+  that can still be done. If everyday words can win, it's one of their shortest ways, unless those
+  miss par and rarer words make it.
 - A daily puzzle's par is three, nothing beats it even with the rarer words, and its solution is all
   in everyday words.
 - A win earns one star, one more for par and one more if no hint is marked. Anything else earns
