@@ -61,6 +61,26 @@ test "Show me counts as a hint, if another tab has wiped the first press" {
   expect stars_won(first) == 2
 }
 
+test "a game that took a hint pays for it, even if another tab wipes the shelf's mark" {
+  first = open_tab("/")
+  second = open_tab("/")
+  for button in ["Hint", "Show me"] { first.click(button) }
+  make_move(second, "tip")
+  second.click("Play again")
+  first.press("enter")
+  expect stars_won(first) == 2
+}
+
+test "a game that took a hint pays for it, even if another tab saved at the same moment" {
+  tab = open_tab("/")
+  for button in ["Hint", "Show me"] { tab.click(button) }
+
+  // The other tab read the storage before the hint was saved, and wrote to it after.
+  tab.store(:local, "progress", `{"bookmark":"OX TAIL"}`)
+  tab.press("enter")
+  expect stars_won(tab) == 2
+}
+
 test "a tab that slept through another's hint still counts it" {
   first = open_tab("/")
   for key in ["?", "?", "enter"] { first.press(key) }
