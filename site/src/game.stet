@@ -13,7 +13,10 @@ pub type Game {
   pub readonly puzzle: Puzzle,
   pub readonly route: Route,
   pub readonly draft: List<Letter>,
+  // The shelf is marked as having had a hint, which may have been in another tab.
   pub is_helped: Bool = false,
+  // This game took a hint itself, and hasn't been won since.
+  pub owes_for_hint: Bool = false,
 }
   claim @route.start() == @puzzle.start()
   claim @route.moves() <= @puzzle.allowance
@@ -22,7 +25,9 @@ pub type Game {
 
 // Playing changes the moves and the pencilled letters, but not the puzzle or the mark of a hint.
 spec fn is_same_attempt(before: Game, after: Game) -> Bool {
-  after.puzzle == before.puzzle and after.is_helped == before.is_helped
+  after.puzzle == before.puzzle
+    and after.is_helped == before.is_helped
+    and after.owes_for_hint == before.owes_for_hint
 }
 
 pub fn Game.new(puzzle: Puzzle) -> Game {

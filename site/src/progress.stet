@@ -65,6 +65,10 @@ pub fn Progress.note(edit self, game: Game, deed: Deed) -> Game {
     result.stars() < 3 and (result.stars() > 0 or @has_fresh_hint(shelf))
   }
 
+  // A game that took a hint pays for it when it's won, whatever has become of the record.
+  claim result.owes_for_hint == ((deed == :hint or game.owes_for_hint) and result.stars() == 0)
+  claim if game.owes_for_hint { result.stars() < 3 }
+
   // The shelf keeps its best result, and no other shelf is touched.
   claim @stars(shelf) == max(old @stars(shelf), result.stars())
   claim every other: Text {
@@ -80,6 +84,7 @@ pub fn Progress.note(edit self, game: Game, deed: Deed) -> Game {
   current.is_helped = @is_helped(name)
   var noted = if deed == :restart { current.restarted() } else { current }
   if has_fresh_hint { noted.is_helped = true }
+  noted.owes_for_hint = (deed == :hint or game.owes_for_hint) and noted.stage() != :solved
   @records[name] = Record {
     stars: max(@stars(name), noted.stars()),
     route: noted.route.text(),

@@ -15,7 +15,9 @@ test "the best stars are kept, along with the latest attempt" {
   _ = progress.note(won(0), :play)
   play(edit game, "tospot")
   game.is_helped = true
-  expect progress.note(game, :hint) == game
+  var owing = copy game
+  owing.owes_for_hint = true
+  expect progress.note(game, :hint) == owing
   expect progress.stars("TEA POT") == 3 and progress.house_stars() == 3
   expect progress.resume(shelves[0].puzzle) == game
   expect progress.resume(shelves[1].puzzle) == Game(shelves[1].puzzle)

@@ -144,7 +144,7 @@ test "two tabs agree with a plain model of the moves, the hint and the stars" {
   var rng = random.new(each(0..16))
   tabs = [open_tab("/"), open_tab("/")]
   var latest: List<Text> = ["TEA POT"], hint = Hint.not_taken, best = 0
-  var games = [latest, latest]
+  var games = [latest, latest], owes = [false, false]
   for _ in 0..50 {
     (which, step) = (rng.below(2), Step.all[rng.below(Step.all.size)])
     tab = tabs[which]
@@ -155,7 +155,7 @@ test "two tabs agree with a plain model of the moves, the hint and the stars" {
         if was_won { continue }
         tab.press("?")
         tab.press("escape")
-        hint = :taken
+        owes[which] = true
       }
       :dawdle | :finish => {
         if was_won { continue }
@@ -179,15 +179,19 @@ test "two tabs agree with a plain model of the moves, the hint and the stars" {
       :reload => {
         tab.reload()
         levels = latest
+        owes[which] = false
       }
       :reopen => {
         tab.click("Shelves")
         tab.click("TEA POT, par 1, {best} {if best == 1 { "star" } else { "stars" }}")
         levels = latest
+        owes[which] = false
       }
     }
 
     latest = levels
+    if owes[which] { hint = :taken }
+    if is_won(levels) { owes[which] = false }
     stars = if is_won(levels) { 1 + Int(levels.size == 2) + Int(hint == :not_taken) } else { 0 }
     if stars > 0 and hint == :taken { hint = :paid_for }
     best = max(best, stars)
