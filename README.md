@@ -45,6 +45,7 @@ Where the brief was open, the page decides like this.
   wipe a hint, but playing again after a win does.
 - A hint belongs to its shelf, so it counts in every tab, and playing again wipes it in every tab.
   The win has to come after the hint: an older one that's still showing in another tab won't do.
+  A tab that's still playing the game that took the hint marks the shelf again as it goes on.
 
 ## What's proved
 
@@ -73,7 +74,8 @@ weight as given.
   none. Pencilling, moving and undoing leave the mark of a hint alone.
 - Whichever tab's game is recorded, a shelf's hint stays marked until it's played again after a
   later win, and then it's wiped. The first win that's recorded after a hint never earns three
-  stars. A game that's resumed has its shelf's mark, even if its saved moves had to be dropped.
+  stars, and nor does the game that took it, while that stays open. A game that's resumed has its
+  shelf's mark, even if its saved moves had to be dropped.
 - Recording a game keeps the better of its stars and the shelf's, and touches no other shelf.
 - The slope that's worked out for the shelf is zero only when the puzzle is solved, and otherwise
   leans toward the heavier side, if there is one.
@@ -98,8 +100,8 @@ handler asks for a way to win, but that each handler records what it did is only
   so are all the days of 2027 and a few others. Editing a word list can change a day's puzzle.
 - That saved moves are read back as they were, and which shelf comes next.
 - Two tabs at once, which are compared with a plain model over 16 runs of random steps. They share
-  a hint through the browser's storage, so they may not if it's full, or if both save within a few
-  milliseconds.
+  hints and stars through the browser's storage. If that's full, the page says so, and what a tab
+  has done since stays in that tab. If both save within a few milliseconds, one save may be lost.
 - Everything on the screen: the handlers, the figures and the drawing, saving and reloading, and
   fitting a phone. One test plays all 24 shelves from the keyboard.
 

@@ -36,11 +36,13 @@ pub fn Progress.is_helped(self, name: Str) -> Bool {
 }
 
 // Records a deed, and returns the game to go on with. Another tab may have taken a hint or wiped
-// one since this game was last noted, so it's the record that says whether there is one.
+// one since this game was last noted, so the record says whether there is one, unless this game
+// took it.
 pub fn Progress.note(edit self, game: Game, deed: Deed) -> Game {
   spec shelf = game.puzzle.name()
   spec is_won = game.level().is_solved()
-  spec had_fresh_hint = old @has_fresh_hint(shelf)
+  spec had_fresh_hint = old @has_fresh_hint(shelf) or game.owes_for_hint
+  spec was_helped = old @is_helped(shelf) or game.owes_for_hint
 
   // The game is left as it is, unless it's restarted.
   claim result.puzzle == game.puzzle
@@ -53,9 +55,9 @@ pub fn Progress.note(edit self, game: Game, deed: Deed) -> Game {
   // A hint is marked when it's taken, and wiped only by playing again after a later win.
   claim result.is_helped == @is_helped(shelf)
   claim @is_helped(shelf) == match deed {
-    :play => old @is_helped(shelf)
+    :play => was_helped
     :hint => true
-    :restart => old @is_helped(shelf) and (had_fresh_hint or not is_won)
+    :restart => was_helped and (had_fresh_hint or not is_won)
   }
 
   claim @has_fresh_hint(shelf) == ((deed == :hint or had_fresh_hint) and result.stars() == 0)
@@ -79,12 +81,13 @@ pub fn Progress.note(edit self, game: Game, deed: Deed) -> Game {
   claim every name, record in old @records { @stars(name) >= record.stars }
 
   name = game.puzzle.name()
-  has_fresh_hint = deed == :hint or @has_fresh_hint(name)
+  owes_for_hint = deed == :hint or game.owes_for_hint
+  has_fresh_hint = owes_for_hint or @has_fresh_hint(name)
   var current = copy game
   current.is_helped = @is_helped(name)
   var noted = if deed == :restart { current.restarted() } else { current }
   if has_fresh_hint { noted.is_helped = true }
-  noted.owes_for_hint = (deed == :hint or game.owes_for_hint) and noted.stage() != :solved
+  noted.owes_for_hint = owes_for_hint and noted.stage() != :solved
   @records[name] = Record {
     stars: max(@stars(name), noted.stars()),
     route: noted.route.text(),
