@@ -107,3 +107,18 @@ test "the daily shelf goes by the player's date, and turns over at their midnigh
   tab.reload()
   expect heading_and_start(tab) == tomorrow
 }
+
+test "a day that draws an earlier day's words doesn't open already won" with test_tabs {
+  tab = open_tab("/")
+  wait(186 * 24h)
+  tab.click("Daily shelf")
+  expect heading_and_start(tab) == "Daily, Sep 3, 2027: GOD REEFS"
+  for _ in 0..3 {
+    for key in ["?", "?", "enter"] { tab.press(key) }
+  }
+
+  expect tab.is_visible("Dead level!")
+  wait(519 * 24h)
+  tab.click("Daily shelf")
+  expect heading_and_start(tab) == "Daily, Feb 3, 2029: GOD REEFS"
+}
