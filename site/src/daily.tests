@@ -1,7 +1,10 @@
 import codec
 import sha256
 import test_tabs { BrowserTab, css, open_blank_tab, open_tab, wait }
+import ./game { Game }
+import ./house { shelves }
 import ./player { moves_left, ticket }
+import ./progress { Progress }
 
 fn day(offset: Int) -> Date {
   Date.parse("2027-01-01")?.plus_days(offset) else panic("no such day")
@@ -39,6 +42,17 @@ test "every day of a year has a different puzzle, whose par is three" {
   }
 
   expect names.size == 365
+}
+
+test "for five years, each day's shelf is untouched by the house and by the days before it" {
+  set_time_limit(120s)
+  var progress = Progress()
+  for shelf in shelves { _ = progress.note(Game(shelf.puzzle), :hint) }
+  for offset in 0..5 * 365 {
+    puzzle = daily_shelf(day(offset)).puzzle
+    expect progress.resume(puzzle) == Game(puzzle)
+    _ = progress.note(Game(puzzle), :hint)
+  }
 }
 
 test "any date at all has a puzzle" (date: Date) { expect daily_shelf(date).puzzle.par() == 3 }
