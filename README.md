@@ -41,6 +41,8 @@ Where the brief was open, the page decides like this.
 - There are about 15,500 built-in words, of one to six letters. The list was written for this page,
   and not taken from a dictionary, so it has gaps and may have the odd mistake. Solutions keep to
   its 9,000 everyday words, and so do hints, unless it takes a rarer one to win or to make par.
+- A day's words are drawn at random, so about once a year they'll be an earlier day's. Each day
+  still has a game and stars of its own.
 - A win earns a star, with one more for par and one more for taking no hint. Restarting doesn't
   wipe a hint, but playing again after a win does.
 - A hint belongs to its shelf, so it counts in every tab, and playing again wipes it in every tab.
@@ -94,7 +96,8 @@ handler asks for a way to win, but that each handler records what it did is only
 - The weight of each letter, and that the built lists hold just the words in the two text files.
 - That no shelf in the house can be won in less than its par, and that its solution is in everyday
   words. A test runs the proved solver on all 24.
-- That a daily puzzle is always found. A year of dates is tried, and some generated ones.
+- That a daily puzzle is always found, and shares its saved game with no other shelf. Five years of
+  dates are tried for both, and some generated dates for the first.
 - That the daily shelf goes by the player's own date, on both sides of UTC and across midnight.
 - That no puzzle changes the words that its saved game goes by. The house's 24 names are pinned, and
   so are all the days of 2027 and a few others. Editing a word list can change a day's puzzle.

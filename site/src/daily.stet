@@ -12,12 +12,14 @@ const daily_par = 3
 
 // About one pair of words in four makes a puzzle, so this takes only a few tries.
 pub fn daily_shelf(date: Date) -> Shelf {
-  claim is_fair(result.puzzle)
+  claim is_fair(result.puzzle) and result.puzzle.day == date
 
   var rng = random.new(date.day_number())
   room = Room.all[rng.below(Room.all.size)]
   loop {
-    if puzzle_from(draw_level(edit rng)) is some(puzzle) { return Shelf { room, puzzle } }
+    var puzzle = puzzle_from(draw_level(edit rng)) else continue
+    puzzle.day = date
+    return Shelf { room, puzzle }
   }
 }
 

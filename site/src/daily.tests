@@ -20,8 +20,8 @@ test name_on {
   "1969-12-31" => "SHEAR HEW"
   "2027-01-01" => "CREPT WOE"
   "2027-01-09" => "OILED TAP"
-  "2028-02-29" => "TUTOR HUM"
-  "2038-01-20" => "MUCKS NEW"
+  "2028-02-29" => "TUTOR HUM, 2028-02-29"
+  "2038-01-20" => "MUCKS NEW, 2038-01-20"
 }
 
 test "no day of 2027 has changed its puzzle" {
