@@ -3,7 +3,7 @@ import sha256
 import test_tabs { BrowserTab, css, open_blank_tab, open_tab, wait }
 import ./game { Game }
 import ./house { shelves }
-import ./player { moves_left, ticket }
+import ./player { make_move, moves_left, ticket }
 import ./progress { Progress }
 
 fn day(offset: Int) -> Date {
@@ -115,11 +115,21 @@ test "the daily shelf goes by the player's date, and turns over at their midnigh
   tab.reload()
   expect heading_and_start(tab) == tonight
 
-  // A game isn't taken away at midnight, but the next visit has the new day's.
+  // The shelf isn't taken away at midnight. With no move made, the next visit has the new day's.
   wait(10m)
   expect heading_and_start(tab) == tonight
   tab.reload()
   expect heading_and_start(tab) == tomorrow
+}
+
+test "a daily game that's under way survives a reload after midnight" with test_tabs {
+  tab = open_daily_in("Pacific/Kiritimati")
+  make_move(tab, "bug")
+  wait(65m)
+  tab.reload()
+  expect heading_and_start(tab) == "Daily, Mar 1, 2027: RUG MOTTO: BUG MOTTO"
+  tab.click("Daily shelf")
+  expect heading_and_start(tab) == "Daily, Mar 2, 2027: NOT PACKS"
 }
 
 test "a day that draws an earlier day's words doesn't open already won" with test_tabs {
