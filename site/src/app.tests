@@ -1,4 +1,4 @@
-import test_tabs { css, open_blank_tab, open_tab, role }
+import test_tabs { css, open_blank_tab, open_tab, role, wait }
 import ./player { make_move, moves_left, ticket }
 
 with test_tabs
@@ -20,6 +20,27 @@ test "a reload keeps the shelf, its moves and the hint that was taken" {
   expect ticket(tab) == ["JAM SPOON", "JAMS BOON"] and moves_left(tab) == "3 moves left"
   make_move(tab, "jamsbody")
   expect tab.is_visible(role(:img, "2 of 3 stars"))
+}
+
+test "however much later it comes, a reload leaves only a day's shelf that's not under way" {
+  (is_daily, moves, absence) = (each(false, true), each(0..=3), each(1m, 16h, 400 * 24h))
+  tab = open_tab("/")
+  tab.click(if is_daily { "Daily shelf" } else { "Shelves" })
+  if not is_daily { tab.click("MY CAKE, par 3, 0 stars") }
+  for _ in 0..moves {
+    for key in ["?", "?", "enter"] { tab.press(key) }
+  }
+
+  before = tab.texts(css(".ticket"))
+  wait(absence)
+  tab.reload()
+  after = tab.texts(css(".ticket"))
+  if is_daily and absence > 1m and moves is 0 | 3 {
+    tab.click("Daily shelf")
+    expect after != before and after == tab.texts(css(".ticket"))
+  } else {
+    expect after == before
+  }
 }
 
 test "the game starts afresh if what's saved can't be read" {
