@@ -43,6 +43,8 @@ Where the brief was open, the page decides like this.
   its 9,000 everyday words, and so do hints, unless it takes a rarer one to win or to make par.
 - A day's words are drawn at random, so about once a year they'll be an earlier day's. Each day
   still has a game and stars of its own.
+- The page opens where you left off. If that was a past day's shelf, it opens at today's, unless
+  you were partway through. Once you leave a past day's shelf, there's no way back to it.
 - A win earns a star, with one more for par and one more for taking no hint. Restarting doesn't
   wipe a hint, but playing again after a win does.
 - A hint belongs to its shelf, so it counts in every tab, and playing again wipes it in every tab.

@@ -3,6 +3,7 @@ import locale
 import time { Date }
 import ./daily { daily_shelf }
 import ./house { Shelf, shelves }
+import ./progress { Progress }
 
 const daily_bookmark = "daily"
 
@@ -29,12 +30,19 @@ pub fn place_title(place: Place) -> Text {
 pub fn bookmark_for(place: Place) -> Text {
   match place {
     :house(number) => shelves[number].puzzle.name()
-    :daily(_) => daily_bookmark
+    :daily(date) => "{daily_bookmark} {date}"
   }
 }
 
-// Someone who left off on a daily shelf comes back to today's.
-pub fn bookmarked_place(bookmark: Str) -> Place {
-  if bookmark == daily_bookmark { return today() }
-  :house(shelves.find_where(shelf => shelf.puzzle.name() == bookmark) else 0)
+// Someone who left off on a daily shelf comes back to today's, unless they were partway through.
+pub fn bookmarked_place(progress: Progress) -> Place {
+  (first_word, rest) = progress.bookmark.cut(' ')
+  if first_word != daily_bookmark {
+    return :house(shelves.find_where(shelf => shelf.puzzle.name() == progress.bookmark) else 0)
+  }
+
+  // An older bookmark has no date.
+  date = Date.parse(rest else "") else return today()
+  game = progress.resume(daily_shelf(date).puzzle)
+  if game.route.moves() > 0 and game.stage() != :solved { :daily(date) } else { today() }
 }

@@ -12,7 +12,7 @@ import ./wording
 live saved = storage.slot("progress", Progress())
 pub live progress = @saved.value
 
-pub var place = bookmarked_place(@progress.bookmark)
+pub var place = bookmarked_place(@progress)
 live shelf = shelf_at(@place)
 pub var game = @progress.resume(@shelf.puzzle)
 pub live room = @shelf.room
