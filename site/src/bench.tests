@@ -1,4 +1,4 @@
-import test_tabs { css, open_tab }
+import test_tabs { css, open_tab, wait }
 import ./player { make_move, notice, ticket, tile, tiles, totals, write }
 
 with test_tabs
@@ -111,4 +111,13 @@ test "an Enter that's held down makes no second move" {
   tab.key_up("enter")
   tab.press("enter")
   expect ticket(tab) == ["TEA POT", "TO SPOT", "JOT POT"]
+}
+
+test "tapping a letter on a phone that's on its side leaves the keys on the screen" {
+  tab = open_tab("/")
+  tab.resize(844, 340)
+  tab.scroll_by(css("h1"), 0.0, 330.0)
+  wait(1s)
+  tab.tap("Z, weight 8")
+  expect tiles(tab) == "ZEAPOT" and tab.bounding_box("Z, weight 8").y < 340.0
 }
