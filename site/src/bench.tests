@@ -121,3 +121,21 @@ test "tapping a letter on a phone that's on its side leaves the keys on the scre
   tab.tap("Z, weight 8")
   expect tiles(tab) == "ZEAPOT" and tab.bounding_box("Z, weight 8").y < 340.0
 }
+
+test "no key moves from under the finger, on any screen, and Enter still makes the move" {
+  (width, height) = each((667, 320), (375, 550), (320, 256))
+  tab = open_tab("/")
+  tab.set_reduced_motion(true)
+  tab.resize(width, height)
+  write(tab, "ti")
+  for key in ["Z, weight 8", "Put a letter back", "P, weight 3"] {
+    tab.scroll_by(css("html"), 0.0, tab.bounding_box(key).y - 100.0)
+    wait(1s)
+    before = tab.bounding_box(key)
+    tab.tap(key)
+    expect tab.bounding_box(key) == before
+  }
+
+  tab.press("enter")
+  expect ticket(tab) == ["TEA POT", "TIP POT"]
+}
