@@ -1,4 +1,5 @@
 // What the player is doing now, and everything that they can do about it.
+import browser
 import storage
 import ./game { Game }
 import ./hint { way_to_win }
@@ -37,10 +38,16 @@ pub fn select(at: Int) {
   Window.focus("tile-{at}")
 }
 
+// On a short screen, scrolling to the tile would take the keys from under the player's finger.
+fn select_without_scrolling(at: Int) {
+  @cursor = at
+  if document.get_element_by_id("tile-{at}") is some(tile) { tile.focus(prevent_scroll: true) }
+}
+
 // A tapped letter leaves the cursor where it is, so that several can be tried on one tile.
 pub fn tap_letter(letter: Letter) {
   _ = pencil(letter)
-  select(@cursor)
+  select_without_scrolling(@cursor)
 }
 
 // A typed letter moves the cursor on, so that a whole word can be typed over the old one.
@@ -71,7 +78,7 @@ pub fn put_back() {
   at = (pencilled.last_where(tile => tile <= @cursor) else pencilled.last()) else return
   @game.erase(at)
   @complaint = none
-  select(at)
+  select_without_scrolling(at)
 }
 
 pub fn put_all_back() {
