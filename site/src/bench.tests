@@ -139,3 +139,10 @@ test "no key moves from under the finger, on any screen, and Enter still makes t
   tab.press("enter")
   expect ticket(tab) == ["TEA POT", "TIP POT"]
 }
+
+test "a double click on Let it go spends one move" {
+  tab = open_tab("/")
+  write(tab, "tempoi")
+  tab.double_click("Let it go")
+  expect ticket(tab) == ["TEA POT", "TEMP OI"]
+}

@@ -121,3 +121,10 @@ test "following the hints makes par, where only a rarer word can" with test_tabs
   for key in ["?", "?", "enter"] { tab.press(key) }
   expect tab.is_visible(role(:img, "2 of 3 stars")) and ticket(tab).size == 3
 }
+
+test "holding the key for a hint doesn't give the letters away" with test_tabs {
+  tab = open_tab("/")
+  tab.key_down("?")
+  tab.key_repeat("?")
+  expect tab.count(css(".pointer")) == 2 and tiles(tab) == "TEAPOT"
+}
