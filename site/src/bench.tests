@@ -146,3 +146,17 @@ test "a double click on Let it go spends one move" {
   tab.double_click("Let it go")
   expect ticket(tab) == ["TEA POT", "TEMP OI"]
 }
+
+test "holding a key or double-clicking, for a move or a hint, does just what one press does" {
+  (letters, (button, key)) =
+    (each("", "tos", "tempoi"), each(("Let it go", "enter"), ("Hint", "?")))
+  [once, held, doubled] = ["once", "held", "doubled"].map(
+    browser => open_tab("/", browser: browser)
+  ) else panic("three tabs")
+  for tab in [once, held, doubled] { write(tab, letters) }
+  once.click(button)
+  held.key_down(key)
+  for _ in 0..3 { held.key_repeat(key) }
+  doubled.double_click(button)
+  expect held.screen() == once.screen() and doubled.screen() == once.screen()
+}
