@@ -40,7 +40,12 @@ view Preview() {
       <p class="forecast">{wording.describe_forecast(forecast)}</p>
       <p class="pieces"><Piece letters={left}/><span class="gap"></span><Piece letters={right}/></p>
     </div>
-    <button class="release" class.ready={session.game.can_release()} on.click={session.release()}>
+    // The second half of a double click mustn't spend a second move.
+    <button
+      class="release"
+      class.ready={session.game.can_release()}
+      on.click={if event.click_count < 2 { session.release() }}
+    >
       "Let it go"
     </button>
   </div>

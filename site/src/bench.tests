@@ -148,11 +148,11 @@ test "a double click on Let it go spends one move" {
 }
 
 test "holding a key or double-clicking, for a move or a hint, does just what one press does" {
-  (letters, (button, key)) =
-    (each("", "tos", "tempoi"), each(("Let it go", "enter"), ("Hint", "?")))
-  [once, held, doubled] = ["once", "held", "doubled"].map(
-    browser => open_tab("/", browser: browser)
-  ) else panic("three tabs")
+  letters = each("", "tos", "tempoi")
+  (button, key) = each(("Let it go", "enter"), ("Hint", "?"))
+  once = open_tab("/", browser: "once")
+  held = open_tab("/", browser: "held")
+  doubled = open_tab("/", browser: "doubled")
   for tab in [once, held, doubled] { write(tab, letters) }
   once.click(button)
   held.key_down(key)

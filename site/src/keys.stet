@@ -17,7 +17,8 @@ var listener = shortcuts.Listener()
 
 pub fn press(event: KeyEvent) {
   if @listener.press(event, commands) is some(shortcut) {
-    run(shortcut)
+    // A key that's held down mustn't go on to give the hint's letters away.
+    if shortcut != :hint or not event.repeat { run(shortcut) }
     return
   }
 

@@ -6,7 +6,11 @@ import ./session
 pub view Tools() {
   <section class="tools" aria-label="Tools">
     <div class="buttons">
-      <button disabled={session.game.stage() != :playing} on.click={session.give_hint()}>
+      // The second half of a double click mustn't give the letters away.
+      <button
+        disabled={session.game.stage() != :playing}
+        on.click={if event.click_count < 2 { session.give_hint() }}
+      >
         <Icon name={icons.lightbulb}/>
         if session.suggestion is none { "Hint" } else { "Show me" }
       </button>
