@@ -78,6 +78,13 @@ test "undo takes back pencilled letters before it takes back a move" {
   expect tiles(tab) == "TEAPOT"
 }
 
+test "Let it go hands the focus back to the tile" {
+  tab = open_tab("/")
+  write(tab, "tos")
+  tab.click("Let it go")
+  expect tab.is_focused(tile(3))
+}
+
 test "Enter on another button presses that button, and makes no move" {
   tab = open_tab("/")
   write(tab, "tip")

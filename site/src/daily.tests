@@ -132,6 +132,14 @@ test "a daily game that's under way survives a reload after midnight" with test_
   expect heading_and_start(tab) == "Daily, Mar 2, 2027: NOT PACKS"
 }
 
+test "a past day's game that's out of moves is kept too, since Undo can save it" with test_tabs {
+  tab = open_daily_in("Pacific/Kiritimati")
+  for letters in ["bug", "big", "bag", "beg", "bog"] { make_move(tab, letters) }
+  wait(65m)
+  tab.reload()
+  expect tab.is_visible("Out of moves") and ticket(tab).last() == "BOG MOTTO"
+}
+
 test "a day that draws an earlier day's words doesn't open already won" with test_tabs {
   tab = open_tab("/")
   wait(186 * 24h)

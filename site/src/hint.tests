@@ -45,6 +45,12 @@ test "a hint marks the tiles, then pencils them in, and costs a star" with test_
   expect tab.is_visible(role(:img, "3 of 3 stars"))
 }
 
+test "a hint moves the cursor to the first marked tile" with test_tabs {
+  tab = open_tab("/")
+  for key in ["?", "e", "a"] { tab.press(key) }
+  expect tiles(tab) == "TEAEAT"
+}
+
 test "a hint starts from where the player is, and restarting doesn't wipe it" with test_tabs {
   tab = open_tab("/")
   make_move(tab, "tos")
