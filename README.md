@@ -80,12 +80,14 @@ weight as given.
   later win, and then it's wiped. The first win that's recorded after a hint never earns three
   stars, and nor does the game that took it, while that stays open. A game that's resumed has its
   shelf's mark, even if its saved moves had to be dropped.
-- Recording a game keeps the better of its stars and the shelf's, and touches no other shelf.
+- Recording a game writes down its moves, keeps the better of its stars and the shelf's, and touches
+  no shelf of another name.
 - The slope that's worked out for the shelf is zero only when the puzzle is solved, and otherwise
   leans toward the heavier side, if there is one.
 
 The proofs stop at the handlers and the browser's storage. The compiler checks that only the Hint
-handler asks for a way to win, but that each handler records what it did is only tested.
+handler and the making of a day's puzzle run the solver. That each handler records what it did is
+only tested, and so is that a puzzle's own solution is shown after a win.
 
 ## What's checked as it runs
 

@@ -1,16 +1,19 @@
 import ./bench { Bench }
+import ./daily
 import ./help { Help, Welcome }
 import ./hint
 import ./keys
 import ./rooms { Rooms }
 import ./scene { Scene }
 import ./session
+import ./solver
 import ./ticket { Ticket }
 import ./tools { Tools }
 import ./top_bar { TopBar }
 
-// No handler can get at a hint without going through the function that charges for it.
+// No handler can search for a win without going through the function that charges for it.
 claim never uses hint.way_to_win except [session.give_hint]
+claim never uses solver.Solver.solve except [session.give_hint, daily.daily_shelf]
 
 view Page() {
   <div class="page light room-{session.room.name}" on.keydown={keys.press(event)}>

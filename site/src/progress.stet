@@ -52,6 +52,9 @@ pub fn Progress.note(edit self, game: Game, deed: Deed) -> Game {
     result.route == game.route and result.draft == game.draft
   }
 
+  // Its moves are the ones that are saved.
+  claim @records.get(shelf)?.route == result.route.text()
+
   // A hint is marked when it's taken, and wiped only by playing again after a later win.
   claim result.is_helped == @is_helped(shelf)
   claim @is_helped(shelf) == match deed {
