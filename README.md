@@ -7,6 +7,24 @@ weight on both sides, and the shelf hangs straight at last, so that the cat can 
 There are 24 shelves in four rooms, and a new one every day. Your stars and unfinished games are
 kept in the browser.
 
+## Questions for the owner
+
+The brief doesn't settle these.
+
+- **Should a tab follow the moves made in another?** A shelf has one saved game, which is that of
+  the last tab to move, undo, restart or take a hint. So a tab that was left open can save over a
+  game that has got further, though never over its stars. Following would prevent that, but a tab's
+  game could then change under the player.
+- **Should pencilled letters be saved?** Only moves are, so a reload or opening any shelf, even the
+  same one, puts the letters back and takes a hint's marks off the tiles.
+- **Should past days be within reach?** An unfinished one is kept only until you leave it. They
+  could be listed with the house's shelves.
+- **Will the everyday words be edited?** One more word there changes about half of all days'
+  puzzles, and loses the games in progress on them. A word in rarer.txt changes a day only if it
+  beats par, so add new ones there. Editing freely would need a frozen list for days to draw from.
+- **Should a replay earn the star for taking no hint?** Any win shows the carpenter's way, and
+  playing again wipes the hint, so copying that way earns three stars.
+
 ## Playing
 
 Pick a tile and tap a letter, or just type over the tiles. Before you commit to anything, the page
@@ -105,12 +123,12 @@ only tested, and so is that a puzzle's own solution is shown after a win.
 - That the daily shelf goes by the player's own date, on both sides of UTC and across midnight.
 - That no puzzle changes the words that its saved game goes by. The house's 24 names are pinned, and
   so are all the days of 2027 and a few others. Editing a word list can change a day's puzzle.
-- That saved moves are read back as they were, and which shelf comes next.
+- That saved moves are read back as they were, which shelf the page opens at and which comes next.
 - Two tabs at once, which are compared with a plain model over 16 runs of random steps. They share
   hints and stars through the browser's storage. If that's full, the page says so, and what a tab
   has done since stays in that tab. If both save within a few milliseconds, one save may be lost.
-- Everything on the screen: the handlers, the figures and the drawing, saving and reloading, and
-  fitting a phone. One test plays all 24 shelves from the keyboard.
+- Everything on the screen: the handlers, the figures and the drawing, saving and reloading, held
+  keys, double clicks and fitting a phone. One test plays all 24 shelves from the keyboard.
 
 No test listens to the sounds, and the page hasn't been tried with a screen reader.
 
