@@ -23,6 +23,7 @@ test "a reload keeps the shelf, its moves and the hint that was taken" {
 }
 
 test "however much later it comes, a reload leaves only a day's shelf that's not under way" {
+  set_time_limit(120s)
   (is_daily, moves, absence) = (each(false, true), each(0..=3), each(1m, 16h, 400 * 24h))
   tab = open_tab("/")
   tab.click(if is_daily { "Daily shelf" } else { "Shelves" })

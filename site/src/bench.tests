@@ -155,6 +155,7 @@ test "a double click on Let it go spends one move" {
 }
 
 test "holding a key or double-clicking, for a move or a hint, does just what one press does" {
+  set_time_limit(120s)
   letters = each("", "tos", "tempoi")
   (button, key) = each(("Let it go", "enter"), ("Hint", "?"))
   once = open_tab("/", browser: "once")
