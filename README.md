@@ -7,24 +7,6 @@ weight on both sides, and the shelf hangs straight at last, so that the cat can 
 There are 24 shelves in four rooms, and a new one every day. Your stars and unfinished games are
 kept in the browser.
 
-## Questions for the owner
-
-The brief doesn't settle these.
-
-- **Should a tab follow the moves made in another?** A shelf has one saved game, which is that of
-  the last tab to move, undo, restart or take a hint. So a tab that was left open can save over a
-  game that has got further, though never over its stars. Following would prevent that, but a tab's
-  game could then change under the player.
-- **Should pencilled letters be saved?** Only moves are, so a reload or opening any shelf, even the
-  same one, puts the letters back and takes a hint's marks off the tiles.
-- **Should past days be within reach?** An unfinished one is kept only until you leave it. They
-  could be listed with the house's shelves.
-- **Will the everyday words be edited?** One more word there changes about half of all days'
-  puzzles, and loses the games in progress on them. A word in rarer.txt changes a day only if it
-  beats par, so add new ones there. Editing freely would need a frozen list for days to draw from.
-- **Should a replay earn the star for taking no hint?** Any win shows the carpenter's way, and
-  playing again wipes the hint, so copying that way earns three stars.
-
 ## Playing
 
 Pick a tile and tap a letter, or just type over the tiles. Before you commit to anything, the page
@@ -61,13 +43,40 @@ Where the brief was open, the page decides like this.
   its 9,000 everyday words, and so do hints, unless it takes a rarer one to win or to make par.
 - A day's words are drawn at random, so about once a year they'll be an earlier day's. Each day
   still has a game and stars of its own.
+- No day's puzzle ever changes, so the everyday words stay as they are. A new word in rarer.txt
+  changes a day too if it beats that day's par, and mustn't be added if it does.
 - The page opens where you left off. If that was a past day's shelf, it opens at today's, unless
-  you were partway through. Once you leave a past day's shelf, there's no way back to it.
+  you were partway through. Past days are in the calendar.
+- Only moves are saved, and not pencilled letters. A reload or opening any shelf, even the same one,
+  puts the letters back and takes a hint's marks off the tiles.
+- Tabs don't follow each other's moves. A shelf has one saved game, which is that of the last tab to
+  move, undo, restart or take a hint. So a tab that was left open can save over a game that has got
+  further, though never over its stars.
 - A win earns a star, with one more for par and one more for taking no hint. Restarting doesn't
-  wipe a hint, but playing again after a win does.
+  wipe a hint, but playing again after a win does, so a replay may earn the third star.
 - A hint belongs to its shelf, so it counts in every tab, and playing again wipes it in every tab.
   The win has to come after the hint: an older one that's still showing in another tab won't do.
   A tab that's still playing the game that took the hint marks the shelf again as it goes on.
+
+### The calendar, streaks and links
+
+Dates are the player's own.
+
+- The calendar offers every day from January 1, 2027 to today. Neither it nor a link opens any
+  other. A day has the same saved game, hint and stars however it's reached.
+- A day shows its best stars, or "under way" if it has saved moves and no stars. A hint alone isn't
+  a move.
+- A day is marked if a winning move is made on its own date. A win on any other date earns its stars
+  but not the mark. Wins that were saved before there was a calendar are marked. Once a day is
+  marked, nothing done in any tab takes that away.
+- The streak is the number of marked days in a row that end today, or yesterday if today isn't
+  marked yet. The best streak is the longest run ever. The house's shelves count toward neither.
+- **Copy result** gives the date, the stars and moves of the game on the screen, which way the
+  bubble went at each move, and a link. It never gives the puzzle's letters away.
+- A link ends in `?day=YYYY-MM-DD`, and opens that day. A reload stays there until another shelf is
+  opened. Just looking at a linked day doesn't change where the page opens without the link.
+- With a link to any other day, or to no real date, the page opens as usual and says why, until a
+  shelf is opened.
 
 ## What's proved
 
