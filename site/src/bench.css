@@ -45,13 +45,13 @@ p { margin: 0 }
   display: inline-flex;
   gap: 0.2rem;
   align-items: center;
-  color: #a8321c;
   font-size: 1.45rem;
   line-height: 1.35;
 }
 
 .piece b { font-family: var(--font-heading); letter-spacing: 0.05em }
 .known { color: #25632f }
+.mistake { color: #a8321c }
 
 .release {
   flex: none;

@@ -54,11 +54,14 @@ view Preview() {
 view Piece(letters: [Letter]) {
   is_known = is_word(letters)
 
-  <span class="piece" class.known={is_known}>
+  // Until the player has pencilled something, it's no mistake of theirs.
+  is_mistake = not is_known and session.has_pencilled
+
+  <span class="piece" class.known={is_known} class.mistake={is_mistake}>
     <b>
       if letters.is_empty() { "nothing" } else { {spell(letters)} }
     </b>
-    <Icon name={if is_known { icons.check } else { icons.x }}/>
+    if is_known { <Icon name={icons.check}/> } else if is_mistake { <Icon name={icons.x}/> }
     <span class="sr-only">
       if is_known { "is a word." } else { "isn't in the word list." }
     </span>

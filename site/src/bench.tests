@@ -22,6 +22,20 @@ test "tapped letters go on the chosen tile, and the totals and the preview follo
     and tab.count(css(".release.ready")) == 1
 }
 
+test "a piece that isn't a word is red and crossed only while something is pencilled" {
+  tab = open_tab("/")
+  expect tab.texts(css(".piece b")) == ["TE", "APOT"]
+  expect tab.count(css(".mistake")) == 0 and tab.count(css(".piece svg")) == 0
+  write(tab, "l")
+  expect tab.texts(css(".mistake b")) == ["LE", "APOT"] and tab.count(css(".mistake svg")) == 2
+  tab.press("escape")
+  expect tab.count(css(".mistake")) == 0 and tab.count(css(".piece svg")) == 0
+
+  // A word has its tick either way.
+  for letters in ["tos", "my"] { make_move(tab, letters) }
+  expect tab.texts(css(".known b")) == ["MY", "SPOT"] and tab.count(css(".known svg")) == 2
+}
+
 test "a third change is refused, and changes can be put back" {
   tab = open_tab("/")
   write(tab, "bigs")
