@@ -31,6 +31,13 @@ test "no day of 2027 has changed its puzzle" {
     == "97f2af7a69059577dcf182cb34c5787cd56b81dd0e2711704b83e102b2f46015"
 }
 
+test "no day of the four years after that has changed its puzzle" {
+  set_time_limit(120s)
+  ways = day(365).through(day(1825)).map(date => daily_shelf(date).puzzle.solution.text())
+  expect codec.hex(sha256.sha256(ways.join("; ")))
+    == "9e9dc60d816e30b2ccc79998638658b467521fe577c735f10498e39e73c21290"
+}
+
 test "every day of a year has a different puzzle, whose par is three" {
   set_time_limit(120s)
   var names = Set<Text>(), solver = Solver(:full)

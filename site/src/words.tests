@@ -1,3 +1,5 @@
+import codec
+import sha256
 import ./letters { read_letters }
 
 fn knows(text: Str, vocabulary: Vocabulary = :full) -> Bool {
@@ -23,4 +25,9 @@ test "nothing is found that isn't listed" {
       }
     }
   }
+}
+
+test "the everyday words, which every day's puzzle is drawn from, stay as they are" {
+  expect codec.hex(sha256.sha256(everyday_text.words().list().sorted().join(" ")))
+    == "ab88c62994e3ad4c1f2b9f567fb58a49cecabd6742a505e0e474b107b8ec02e5"
 }
