@@ -1,4 +1,5 @@
 // One attempt at a puzzle: the moves made so far, and the letters pencilled in for the next.
+import time { Date }
 import ./letters { Letter, changed_places, count_changes }
 import ./level { Forecast, Level, forecast, is_legal, most_changes }
 import ./puzzle { Puzzle }
@@ -58,6 +59,9 @@ pub fn Game.stars(self) -> Int {
   if @stage() != :solved { return 0 }
   [true, @route.moves() <= @puzzle.par(), not @is_helped].count(is_earned => is_earned)
 }
+
+// The date of the daily shelf that this game has won, if it has won one.
+pub fn Game.day_won(self) -> Date? { if @stage() == :solved { @puzzle.day } else { none } }
 
 pub fn Game.pencilled_places(self) -> List<Int> { changed_places(@level().letters, @draft) }
 

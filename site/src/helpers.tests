@@ -1,3 +1,4 @@
+import time { Date }
 import ./game { Game }
 import ./letters { Letter, read_letters }
 import ./level { Level }
@@ -16,4 +17,16 @@ pub fn puzzle_of(solution: Str) -> Puzzle {
 pub fn play(edit game: Game, letters: Str) {
   for at, letter in row(letters) { expect game.pencil(at, letter) }
   game.release()
+}
+
+pub fn date(text: Str) -> Date { Date.parse(text) else panic("no such day: {text}") }
+
+pub fn solved(puzzle: Puzzle) -> Game {
+  var game = Game(puzzle)
+  for level in puzzle.solution.levels[1..] {
+    game.pencil_row(level.letters)
+    game.release()
+  }
+
+  game
 }

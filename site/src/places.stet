@@ -9,9 +9,7 @@ const daily_bookmark = "daily"
 
 pub type Place = house(Int) | daily(Date)
 
-pub fn today() -> Place {
-  :daily(locale.local_date(Clock.now()) else time.date(Clock.now()))
-}
+pub fn today() -> Date { locale.local_date(Clock.now()) else time.date(Clock.now()) }
 
 pub fn shelf_at(place: Place) -> Shelf {
   match place {
@@ -42,7 +40,7 @@ pub fn bookmarked_place(progress: Progress) -> Place {
   }
 
   // An older bookmark has no date.
-  date = Date.parse(rest else "") else return today()
+  date = Date.parse(rest else "") else return :daily(today())
   game = progress.resume(daily_shelf(date).puzzle)
-  if game.route.moves() > 0 and game.stage() != :solved { :daily(date) } else { today() }
+  :daily(if game.route.moves() > 0 and game.stage() != :solved { date } else { today() })
 }

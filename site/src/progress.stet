@@ -25,6 +25,8 @@ pub Progress is Json
 
 pub fn Progress.new() -> Progress { Progress {} }
 
+pub fn Progress.names(self) -> List<Text> { @records.keys() }
+
 pub fn Progress.stars(self, name: Str) -> Int { @records.get(name)?.stars else 0 }
 
 pub fn Progress.has_fresh_hint(self, name: Str) -> Bool {
@@ -33,6 +35,14 @@ pub fn Progress.has_fresh_hint(self, name: Str) -> Bool {
 
 pub fn Progress.is_helped(self, name: Str) -> Bool {
   @has_fresh_hint(name) or (@records.get(name)?.is_helped else false)
+}
+
+// The game's shelf keeps the better of its stars and the game's, and the others keep their own.
+pub spec fn adds_stars(before: Progress, game: Game, after: Progress) -> Bool {
+  every name: Text {
+    after.stars(name)
+      == max(before.stars(name), if name == game.puzzle.name() { game.stars() } else { 0 })
+  }
 }
 
 // Records a deed, and returns the game to go on with. Another tab may have taken a hint or wiped
@@ -76,6 +86,7 @@ pub fn Progress.note(edit self, game: Game, deed: Deed) -> Game {
 
   // The shelf keeps its best result, and no other shelf is touched.
   claim @stars(shelf) == max(old @stars(shelf), result.stars())
+  claim adds_stars(old self, result, self)
   claim every other: Text {
     other == shelf or @records.get(other) == (old @records).get(other)
   }

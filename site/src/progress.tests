@@ -1,14 +1,6 @@
-import ./helpers { play }
+import ./helpers { play, solved }
 
-fn won(number: Int) -> Game {
-  var game = Game(shelves[number].puzzle)
-  for level in shelves[number].puzzle.solution.levels[1..] {
-    game.pencil_row(level.letters)
-    game.release()
-  }
-
-  game
-}
+fn won(number: Int) -> Game { solved(shelves[number].puzzle) }
 
 test "the best stars are kept, along with the latest attempt" {
   var progress = Progress(), game = won(0).restarted()

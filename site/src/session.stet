@@ -5,13 +5,19 @@ import ./game { Game }
 import ./hint { way_to_win }
 import ./letters { Letter, changed_places }
 import ./level { Level, Refusal }
-import ./places { Place, bookmark_for, bookmarked_place, shelf_at }
+import ./marks { Marks, marked_days }
+import ./places { Place, bookmark_for, bookmarked_place, shelf_at, today }
 import ./progress { Deed, Progress }
 import ./sound
 import ./wording
 
 live saved = storage.slot("progress", Progress())
 pub live progress = @saved.value
+
+// The marks are saved apart, and only by a daily win. So they outlast two tabs that save a move at
+// once, and a tab that still has an older page, which would drop any field that it didn't know.
+live saved_marks = storage.slot("marks", Marks())
+pub live marked = marked_days(@saved_marks.value, @progress)
 
 pub var place = bookmarked_place(@progress)
 live shelf = shelf_at(@place)
@@ -144,6 +150,7 @@ pub fn start_over() {
 pub fn open(destination: Place) {
   @place = destination
   (puzzle, bookmark) = (@shelf.puzzle, bookmark_for(@place))
+  catch_up_marks()
   @game = @saved.change(it => {
     it.bookmark = bookmark
     it.resume(puzzle)
@@ -164,9 +171,19 @@ fn start_turn() {
 }
 
 fn save(deed: Deed) {
-  (latest, bookmark) = (@game, bookmark_for(@place))
-  @game = @saved.change(it => {
+  (latest, bookmark, date) = (@game, bookmark_for(@place), today())
+  catch_up_marks()
+  (had_stars, noted) = @saved.change(it => {
     it.bookmark = bookmark
-    it.note(latest, deed)
+    stars = it.stars(latest.puzzle.name())
+    (stars > 0, it.note(latest, deed))
   })
+
+  if noted.day_won() is not none { @saved_marks.change(it => it.note(noted, had_stars, date)) }
+  @game = noted
+}
+
+// If the storage was full at a win, its stars mustn't be saved later without its mark.
+fn catch_up_marks() {
+  if @saved_marks.has_failed { @saved_marks.change(_ => {}) }
 }

@@ -11,7 +11,7 @@ pub view TopBar() {
     <h1>"The Restless Bubble"</h1>
     <nav>
       <button on.click={rooms.show()}><Icon name={icons.house}/><span>"Shelves"</span></button>
-      <button on.click={session.open(today())}>
+      <button on.click={session.open(:daily(today()))}>
         <Icon name={icons.calendar_days}/><span>"Daily shelf"</span>
       </button>
       <button on.click={help.show()}>

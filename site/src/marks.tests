@@ -1,0 +1,45 @@
+import ./daily { daily_shelf }
+import ./helpers { date, solved }
+import ./house { shelves }
+import ./progress { Deed }
+
+fn win_on(day: Str) -> Game { solved(daily_shelf(date(day)).puzzle) }
+
+test "a win is marked on its own date, and not a day before or after" {
+  today = each("2027-02-28", "2027-03-01", "2027-03-02")
+  var marks = Marks(), progress = Progress()
+  marks.note(progress.note(win_on("2027-03-01"), :play), false, date(today))
+  expect progress.stars("RUG MOTTO") == 3
+  expect marked_days(marks, progress).has(date("2027-03-01")) == (today == "2027-03-01")
+}
+
+test "wins from before there were marks count, but not the house's or unfinished games" {
+  var progress = Progress()
+  for game in [win_on("2027-02-27"), win_on("2029-02-03"), solved(shelves[0].puzzle)] {
+    _ = progress.note(game, :play)
+  }
+
+  _ = progress.note(win_on("2027-02-28").restarted(), :hint)
+  expect marked_days(Marks(), progress) == Set.of([date("2027-02-27"), date("2029-02-03")])
+}
+
+type Few = Int where 0 <= it < 3
+data Turn { day: Few, today: Few, is_won: Bool, deed: Deed }
+
+test "marks agree with a plain set, however the date moves" (turns: List<Turn>) {
+  set_time_limit(120s)
+  days = ["2027-12-30", "2027-12-31", "2028-01-01"]
+  wins = days.map(day => win_on(day))
+  var marks = Marks(), progress = Progress(), model = Set.of([date(days[0])])
+  _ = progress.note(wins[0], :play)
+  for turn in turns {
+    game = if turn.is_won { wins[turn.day] } else { wins[turn.day].restarted() }
+    had_stars = progress.stars(game.puzzle.name()) > 0
+    marks.note(progress.note(game, turn.deed), had_stars, date(days[turn.today]))
+    if turn.is_won and turn.deed != :restart and turn.day == turn.today {
+      model.add(date(days[turn.day]))
+    }
+
+    expect marked_days(marks, progress) == model
+  }
+}
