@@ -2,6 +2,7 @@
 import ./rooms
 import ./session
 import ./stars { Stars }
+import ./tally { StreakTally }
 import ./wording
 
 pub view Solved() {
@@ -23,6 +24,7 @@ pub view Solved() {
     <p class="par-route">
       "The carpenter's way: "<span>{wording.describe_route(game.puzzle.solution)}</span>
     </p>
+    if session.place is :daily(_) { <StreakTally/> }
     <div class="row">
       <button on.click={session.start_over()}>"Play again"</button>
       if next is some(number) {

@@ -1,6 +1,11 @@
 // How a page test plays, and reads the page.
 import test_tabs { BrowserTab, css }
 
+// Wins at par, of the days around the one that a test starts on.
+pub const february_28 = "FADES FRY, FADE AWRY, FADE ALLY"
+pub const march_1 = "BUG MOTTO, BUGS ONTO, OURS ONTO"
+pub const march_2 = "JOT PACTS, JOTS ACTS, JOTS JETS"
+
 pub fn tile(at: Int) -> Text { css("#tile-{at}") }
 
 pub fn tiles(tab: BrowserTab) -> Text { tab.texts(css(".tile .letter")).join("") }
@@ -18,6 +23,16 @@ pub fn write(tab: BrowserTab, letters: Str) {
 pub fn make_move(tab: BrowserTab, letters: Str) {
   write(tab, letters)
   tab.press("enter")
+}
+
+// Plays through levels that are written as on the ticket, with commas between them.
+pub fn make_moves(tab: BrowserTab, levels: Str) {
+  for level in levels.split(',') { make_move(tab, level.replace(" ", "").lower_ascii()) }
+}
+
+// The streak and then the best streak, in the part of the page that's named.
+pub fn streaks(tab: BrowserTab, part: Str = ".ending") -> Text {
+  tab.texts(css("{part} .streaks dd")).join(" and ")
 }
 
 pub fn ticket(tab: BrowserTab) -> List<Text> { tab.texts(css(".ticket .words")) }

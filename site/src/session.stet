@@ -6,9 +6,10 @@ import ./hint { way_to_win }
 import ./letters { Letter, changed_places }
 import ./level { Level, Refusal }
 import ./marks { Marks, marked_days }
-import ./places { Place, bookmark_for, bookmarked_place, shelf_at, today }
+import ./places { Place, bookmark_for, bookmarked_place, shelf_at }
 import ./progress { Deed, Progress }
 import ./sound
+import ./wall_clock
 import ./wording
 
 live saved = storage.slot("progress", Progress())
@@ -148,6 +149,7 @@ pub fn start_over() {
 
 // The game is read inside a change, which sees what's newest even if this tab has been asleep.
 pub fn open(destination: Place) {
+  wall_clock.update()
   @place = destination
   (puzzle, bookmark) = (@shelf.puzzle, bookmark_for(@place))
   catch_up_marks()
@@ -171,7 +173,8 @@ fn start_turn() {
 }
 
 fn save(deed: Deed) {
-  (latest, bookmark, date) = (@game, bookmark_for(@place), today())
+  wall_clock.update()
+  (latest, bookmark, today) = (@game, bookmark_for(@place), wall_clock.today)
   catch_up_marks()
   (had_stars, noted) = @saved.change(it => {
     it.bookmark = bookmark
@@ -179,7 +182,7 @@ fn save(deed: Deed) {
     (stars > 0, it.note(latest, deed))
   })
 
-  if noted.day_won() is not none { @saved_marks.change(it => it.note(noted, had_stars, date)) }
+  if noted.day_won() is not none { @saved_marks.change(it => it.note(noted, had_stars, today)) }
   @game = noted
 }
 

@@ -1,0 +1,12 @@
+import ./session
+import ./streak { streaks_of }
+import ./wall_clock
+
+pub view StreakTally() {
+  streaks = streaks_of(session.marked, wall_clock.today)
+
+  <dl class="streaks">
+    <div><dt>"Streak"</dt><dd>"{streaks.current}"</dd></div>
+    <div><dt>"Best streak"</dt><dd>"{streaks.best}"</dd></div>
+  </dl>
+}
