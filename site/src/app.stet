@@ -1,4 +1,5 @@
 import ./bench { Bench }
+import ./calendar { Calendar }
 import ./daily
 import ./help { Help, Welcome }
 import ./hint
@@ -24,6 +25,7 @@ view Page() {
       <div class="worktop"><Bench/><Tools/><Ticket/></div>
     </main>
     <Rooms/>
+    <Calendar/>
     <Help/>
   </div>
 }

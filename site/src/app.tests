@@ -92,3 +92,11 @@ test "a daily game that the first version saved is picked up" {
   tab.visit("/")
   expect ticket(tab) == ["RUG MOTTO", "BUG MOTTO"] and moves_left(tab) == "4 moves left"
 }
+
+test "every button of the top bar is on the screen, with its label or without" {
+  tab = open_tab("/")
+  for width in [320, 360, 768, 864] {
+    tab.resize(width, 700)
+    expect not tab.overflows_horizontally(css("header"))
+  }
+}

@@ -1,5 +1,6 @@
-// Which days have a shelf, and which day a saved name belongs to.
-import time { Date }
+// Which days have a shelf, and what has been saved for each.
+import time { Date, YearMonth }
+import ./progress { Progress }
 
 pub const first_day = Date { year: 2027, month: 1, day: 1 }
 
@@ -14,4 +15,37 @@ const undated_names: List<Text> =
 pub fn day_named(name: Str) -> Date? {
   if name.cut_text(", ") is (_, some(date)) { return Date.parse(date) }
   first_day.plus_days(try undated_names.find(name))
+}
+
+pub fn has_shelf(day: Date, today: Date) -> Bool {
+  claim result == (day.year >= 2027 and day <= today)
+
+  first_day <= day and day <= today
+}
+
+pub fn nearest_day(day: Date, today: Date) -> Date {
+  claim if today.year >= 2027 { has_shelf(result, today) }
+  claim if has_shelf(day, today) { result == day }
+
+  max(first_day, min(day, today))
+}
+
+pub type Standing = under_way | won(stars: Int)
+
+fn standing_of(name: Str, progress: Progress) -> Standing? {
+  stars = progress.stars(name)
+  if stars > 0 { :won(stars) } else if progress.has_moves(name) { :under_way } else { none }
+}
+
+// This leaves out the days that have neither stars nor moves.
+pub fn standings_in(month: YearMonth, progress: Progress) -> Map<Date, Standing> {
+  var standings = Map<Date, Standing>()
+  for name in progress.names() {
+    day = day_named(name) else continue
+    if day.year_month() == month and standing_of(name, progress) is some(standing) {
+      standings[day] = standing
+    }
+  }
+
+  standings
 }

@@ -2,8 +2,8 @@ import icons { Icon }
 import widgets/dialog
 
 // A dialog with a title and a button to close it.
-pub view Panel(title: Str, on.close, children: view()) {
-  <dialog.Dialog class="panel" aria-label={title} on.close={on.close()}>
+pub view Panel(title: Str, is_narrow: Bool = false, on.close, children: view()) {
+  <dialog.Dialog class="panel" class.slim={is_narrow} aria-label={title} on.close={on.close()}>
     <header>
       <h2>{title}</h2>
       <button class="ghost icon" aria-label="Close" on.click={on.close()}>

@@ -38,3 +38,12 @@ pub fn streaks(tab: BrowserTab, part: Str = ".ending") -> Text {
 pub fn ticket(tab: BrowserTab) -> List<Text> { tab.texts(css(".ticket .words")) }
 
 pub fn moves_left(tab: BrowserTab) -> Text { tab.texts(css(".allowance b")).join("") }
+
+pub fn cell(day: Str) -> Text { css("#day-{day}") }
+
+// Turns the calendar back as far as a day, and chooses it.
+pub fn choose_day(tab: BrowserTab, day: Str) {
+  tab.click("Calendar")
+  while tab.count(cell(day)) == 0 { tab.click("Previous month") }
+  tab.click(cell(day))
+}

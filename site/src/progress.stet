@@ -29,6 +29,11 @@ pub fn Progress.names(self) -> List<Text> { @records.keys() }
 
 pub fn Progress.stars(self, name: Str) -> Int { @records.get(name)?.stars else 0 }
 
+pub fn Progress.has_moves(self, name: Str) -> Bool {
+  record = @records.get(name) else return false
+  Route.read(record.route) is some(route) and route.moves() > 0
+}
+
 pub fn Progress.has_fresh_hint(self, name: Str) -> Bool {
   @records.get(name)?.has_fresh_hint else false
 }

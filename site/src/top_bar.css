@@ -12,7 +12,7 @@ button { border: 1px solid #2b211833; background: var(--paper); color: var(--ink
 button:hover { background: white }
 
 /* A small screen shows only the icons, and keeps their labels for screen readers. */
-@media (width < 48rem) {
+@media (width < 54rem) {
   header { gap: 0.4rem; padding: 0.5rem 0.5rem 0 0.75rem }
   h1 { font-size: min(1.3rem, 4.2vw); line-height: 1.1; white-space: normal }
   nav { flex: none; gap: 0.25rem }

@@ -1,5 +1,6 @@
 import icons { Icon }
 import widgets/tooltips { Tooltips }
+import ./calendar
 import ./help
 import ./places { today }
 import ./rooms
@@ -12,7 +13,10 @@ pub view TopBar() {
     <nav>
       <button on.click={rooms.show()}><Icon name={icons.house}/><span>"Shelves"</span></button>
       <button on.click={session.open(:daily(today()))}>
-        <Icon name={icons.calendar_days}/><span>"Daily shelf"</span>
+        <Icon name={icons.sun}/><span>"Daily shelf"</span>
+      </button>
+      <button on.click={calendar.show()}>
+        <Icon name={icons.calendar_days}/><span>"Calendar"</span>
       </button>
       <button on.click={help.show()}>
         <Icon name={icons.circle_question_mark}/><span>"How to play"</span>

@@ -1,0 +1,132 @@
+// The wall calendar, from which to choose a day's shelf.
+import icons { Icon }
+import locale
+import time { Date }
+import ./days { Standing, first_day, has_shelf, nearest_day, standings_in }
+import ./panel { Panel }
+import ./session
+import ./stars { Stars }
+import ./tally { StreakTally }
+import ./wall_clock
+
+var is_open = false
+
+// The day that takes the focus, whose month is the one that's showing.
+var cursor = first_day
+live month = @cursor.year_month()
+
+pub fn show() {
+  wall_clock.update()
+  go_to(if session.place is :daily(day) { day } else { wall_clock.today })
+  @is_open = true
+  focus_cursor()
+}
+
+fn go_to(day: Date) { @cursor = nearest_day(day, wall_clock.today) }
+
+fn focus_cursor() { Window.focus("day-{@cursor}") }
+
+fn can_turn(months: Int) -> Bool {
+  next = @month.plus_months(months) else return false
+  has_shelf(next.first_day(), wall_clock.today)
+}
+
+fn turn(months: Int) {
+  go_to(@cursor.plus_months(months) else return)
+
+  // The button that was pressed can't keep the focus once it's disabled.
+  if not can_turn(months) { focus_cursor() }
+}
+
+// The dialog hands the focus back as it closes, so the shelf has to be opened after that.
+action choose(day: Date) {
+  skip if running
+
+  // The date can go back while the calendar is open, as it may on a flight west.
+  wall_clock.update()
+  if not has_shelf(day, wall_clock.today) { return }
+  @is_open = false
+  await next_draw()
+  session.open(:daily(day))
+}
+
+pub view Calendar() {
+  if not @is_open { return }
+
+  <Panel title="Calendar" is_narrow={true} on.close={@is_open = false}>
+    <div class="backdrop">
+      <svg class="hanger" viewBox="-100 -6 200 30" aria-hidden="true">
+        <path d="M-92 26L0 0L92 26"/>
+        <circle r="4.5"/>
+      </svg>
+      <div class="sheet">
+        <div class="batten">
+          <button
+            class="icon"
+            aria-label="Previous month"
+            disabled={not can_turn(-1)}
+            on.click={turn(-1)}
+          >
+            <Icon name={icons.chevron_left}/>
+          </button>
+          <h3 id="month" aria-live="polite">{locale.date(@cursor, :month_and_year)}</h3>
+          <button
+            class="icon"
+            aria-label="Next month"
+            disabled={not can_turn(1)}
+            on.click={turn(1)}
+          >
+            <Icon name={icons.chevron_right}/>
+          </button>
+        </div>
+        <Month/>
+        <div class="foot">
+          <StreakTally/>
+          <p class="legend"><span class="bubble"></span>"Won on the day"</p>
+        </div>
+      </div>
+    </div>
+  </Panel>
+}
+
+view Month() {
+  live standings = standings_in(@month, session.progress)
+
+  <div class="month" role="group" aria-labelledby="month">
+    for weekday in 1..=7 {
+      <span class="weekday" aria-hidden="true">{locale.weekday_name(weekday, short: true)}</span>
+    }
+    for blank in 1..@month.first_day().weekday() { <span class="blank"></span> }
+    for day in @month.first_day().through(@month.last_day()) key day.day {
+      <Day day={day} standing={@standings.get(day)}/>
+    }
+  </div>
+}
+
+view Day(day: Date, standing: Standing?) {
+  is_marked = session.marked.has(day)
+  result = match standing {
+    some(:won(stars)) => ", {stars.with_noun("star", "stars")}"
+    some(:under_way) => ", under way"
+    none => ""
+  }
+
+  <button
+    id="day-{day}"
+    class="plain day"
+    class.straight={standing is some(:won(_))}
+    class.open={session.place == :daily(day)}
+    aria-label="{locale.date(day, :full)}{result}{if is_marked { ", won on the day" } else { "" }}"
+    aria-current={if day == wall_clock.today { "date" }}
+    disabled={not has_shelf(day, wall_clock.today)}
+    on.click={choose(day)}
+  >
+    <b>"{day.day}"</b>
+    if is_marked { <span class="bubble"></span> }
+    match standing {
+      some(:won(stars)) => <Stars count={stars}/>
+      some(:under_way) => <small>"under way"</small>
+      none => {}
+    }
+  </button>
+}
