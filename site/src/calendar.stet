@@ -11,7 +11,7 @@ import ./wall_clock
 
 var is_open = false
 
-// The day that takes the focus, whose month is the one that's showing.
+// The day that Tab stops at, whose month is the one that's showing.
 var cursor = first_day
 live month = @cursor.year_month()
 
@@ -36,6 +36,27 @@ fn turn(months: Int) {
 
   // The button that was pressed can't keep the focus once it's disabled.
   if not can_turn(months) { focus_cursor() }
+}
+
+fn day_after_key(key: Str, day: Date) -> Date? {
+  match key {
+    "ArrowLeft" => day.plus_days(-1)
+    "ArrowRight" => day.plus_days(1)
+    "ArrowUp" => day.plus_days(-7)
+    "ArrowDown" => day.plus_days(7)
+    "Home" => day.monday()
+    "End" => day.monday().plus_days(6)
+    "PageUp" => day.plus_months(-1)
+    "PageDown" => day.plus_months(1)
+    else => none
+  }
+}
+
+fn press(event: KeyEvent, day: Date) {
+  if event.ctrl or event.meta or event.alt { return }
+  go_to(day_after_key(event.key, day) else return)
+  event.prevent_default()
+  focus_cursor()
 }
 
 // The dialog hands the focus back as it closes, so the shelf has to be opened after that.
@@ -119,6 +140,8 @@ view Day(day: Date, standing: Standing?) {
     aria-label="{locale.date(day, :full)}{result}{if is_marked { ", won on the day" } else { "" }}"
     aria-current={if day == wall_clock.today { "date" }}
     disabled={not has_shelf(day, wall_clock.today)}
+    tabindex={if day == @cursor { 0 } else { -1 }}
+    on.keydown={press(event, day)}
     on.click={choose(day)}
   >
     <b>"{day.day}"</b>

@@ -158,3 +158,35 @@ test "a month of six weeks fits a small phone, and its buttons stay put as it's 
   tab.click("Previous month")
   expect tab.bounding_box("Previous month") == before
 }
+
+test "the keys move by days, weeks and months, and stop at the first day and at today" {
+  tab = open_tab("/")
+  wait(9 * 24h)
+  tab.press_in("Calendar", "enter")
+  expect tab.is_focused(cell("2027-03-10"))
+  steps = [
+    ("right", "03-10"), ("home", "03-08"), ("down", "03-10"), ("up", "03-03"), ("up", "02-24"),
+    ("end", "02-28"), ("right", "03-01"), ("pageup", "02-01"), ("left", "01-31"),
+    ("pagedown", "02-28"), ("pageup", "01-28"), ("pageup", "01-01"), ("left", "01-01"),
+    ("down", "01-08"), ("x", "01-08"), ("right", "01-09"),
+  ]
+
+  for (key, day) in steps {
+    tab.press(key)
+    expect tab.is_focused(cell("2027-{day}")) and tab.count(css(`.day[tabindex="0"]`)) == 1
+  }
+
+  tab.press("enter")
+  expect ticket(tab) == ["OILED TAP"] and tab.is_focused(css("#tile-0"))
+}
+
+test "the focus stays in the calendar when a month's button runs out, and Escape hands it back" {
+  tab = open_tab("/")
+  tab.press_in("Calendar", "enter")
+  for key in ["shift+tab", "enter"] { tab.press(key) }
+  expect month_shown(tab) == "February 2027" and tab.is_focused("Previous month")
+  tab.press("enter")
+  expect tab.is_focused(cell("2027-01-01"))
+  tab.press("escape")
+  expect tab.count(css("dialog")) == 0 and tab.is_focused("Calendar")
+}

@@ -61,7 +61,9 @@ pub fn Game.stars(self) -> Int {
 }
 
 // The date of the daily shelf that this game has won, if it has won one.
-pub fn Game.day_won(self) -> Date? { if @stage() == :solved { @puzzle.day } else { none } }
+pub fn Game.day_won(self) -> Date? {
+  if @stage() == :solved { @puzzle.day } else { none }
+}
 
 pub fn Game.pencilled_places(self) -> List<Int> { changed_places(@level().letters, @draft) }
 

@@ -188,5 +188,7 @@ fn save(deed: Deed) {
 
 // If the storage was full at a win, its stars mustn't be saved later without its mark.
 fn catch_up_marks() {
-  if @saved_marks.has_failed { @saved_marks.change(_ => {}) }
+  if @saved_marks.has_failed {
+    @saved_marks.change(_ => {})
+  }
 }
