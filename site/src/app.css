@@ -9,6 +9,17 @@
 
 main { display: flex; flex: 1; flex-direction: column }
 
+.bad-link {
+  align-self: center;
+  margin: 0.4rem 0.75rem 0;
+  padding: 0.4rem 1rem;
+  border-radius: 0.25rem;
+  background: var(--paper);
+  box-shadow: 0 2px 5px #3a241040;
+  color: #742c1e;
+  font-weight: 700;
+}
+
 /* The drawing takes whatever height the bench leaves. */
 .wall { position: relative; flex: 1; min-height: 17rem }
 .wall > :global(svg) { position: absolute; inset: 0 }

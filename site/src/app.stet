@@ -11,6 +11,7 @@ import ./solver
 import ./ticket { Ticket }
 import ./tools { Tools }
 import ./top_bar { TopBar }
+import ./wording
 
 // No handler can search for a win without going through the function that charges for it.
 claim never uses hint.way_to_win except [session.give_hint]
@@ -20,6 +21,7 @@ view Page() {
   <div class="page light room-{session.room.name}" on.keydown={keys.press(event)}>
     <TopBar/>
     <main>
+      <BadLink/>
       <Welcome/>
       <div class="wall"><Scene/></div>
       <div class="worktop"><Bench/><Tools/><Ticket/></div>
@@ -28,4 +30,11 @@ view Page() {
     <Calendar/>
     <Help/>
   </div>
+}
+
+view BadLink() {
+  link = session.followed_link else return
+  reason = wording.describe_link(link) else return
+
+  <p class="bad-link" role="alert">{reason}</p>
 }

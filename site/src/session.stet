@@ -1,10 +1,12 @@
 // What the player is doing now, and everything that they can do about it.
 import browser
+import router
 import storage
 import ./game { Game }
 import ./hint { way_to_win }
 import ./letters { Letter, changed_places }
 import ./level { Level, Refusal }
+import ./link { Link, read_link }
 import ./marks { Marks, marked_days }
 import ./places { Place, bookmark_for, bookmarked_place, shelf_at }
 import ./progress { Deed, Progress }
@@ -20,7 +22,11 @@ pub live progress = @saved.value
 live saved_marks = storage.slot("marks", Marks())
 pub live marked = marked_days(@saved_marks.value, @progress)
 
-pub var place = bookmarked_place(@progress)
+// The link that the page was opened by. It stays in the address, for a reload to find.
+pub var followed_link: Link? = router.query("day").map(text => read_link(text, wall_clock.today))
+live linked_place: Place? = if @followed_link is some(:opens(day)) { :daily(day) } else { none }
+
+pub var place = @linked_place else bookmarked_place(@progress)
 live shelf = shelf_at(@place)
 pub var game = @progress.resume(@shelf.puzzle)
 pub live room = @shelf.room
@@ -150,6 +156,7 @@ pub fn start_over() {
 // The game is read inside a change, which sees what's newest even if this tab has been asleep.
 pub fn open(destination: Place) {
   wall_clock.update()
+  if @linked_place != destination { forget_link() }
   @place = destination
   (puzzle, bookmark) = (@shelf.puzzle, bookmark_for(@place))
   catch_up_marks()
@@ -159,6 +166,12 @@ pub fn open(destination: Place) {
   })
 
   begin()
+}
+
+fn forget_link() {
+  if @followed_link is none { return }
+  @followed_link = none
+  router.replace(Href.on_this_site(window.location.pathname) else "/")
 }
 
 fn begin() {

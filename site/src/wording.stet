@@ -2,6 +2,7 @@
 import ./game { Game }
 import ./letters { count_changes, spell, total_weight }
 import ./level { Forecast, Level, Refusal }
+import ./link { Link }
 import ./route { Route }
 import ./words { is_word, longest_word }
 
@@ -73,4 +74,13 @@ pub fn verdict(game: Game) -> Text {
 // The space in each level is one that doesn't break, so a line never ends between its two words.
 pub fn describe_route(route: Route) -> Text {
   route.levels.map(level => level.text().replace(" ", "\u{a0}")).join(" → ")
+}
+
+// Says why a link didn't open a shelf, if it didn't.
+pub fn describe_link(link: Link) -> Str? {
+  match link {
+    :opens(_) => none
+    :not_up_yet => "That day's shelf isn't up yet."
+    :no_such_shelf => "There's no shelf for that day."
+  }
 }
