@@ -1,3 +1,4 @@
+import widgets/toasts { ToastList }
 import ./bench { Bench }
 import ./calendar { Calendar }
 import ./daily
@@ -7,11 +8,14 @@ import ./keys
 import ./rooms { Rooms }
 import ./scene { Scene }
 import ./session
+import ./share { BrowserCopier, Copier }
 import ./solver
 import ./ticket { Ticket }
 import ./tools { Tools }
 import ./top_bar { TopBar }
 import ./wording
+
+with Copier = BrowserCopier {}
 
 // No handler can search for a win without going through the function that charges for it.
 claim never uses hint.way_to_win except [session.give_hint]
@@ -29,6 +33,7 @@ view Page() {
     <Rooms/>
     <Calendar/>
     <Help/>
+    <ToastList/>
   </div>
 }
 

@@ -19,4 +19,11 @@ p { margin: 0 }
 .award { display: flex; font-size: 1.9rem }
 .par-route { color: var(--faded-ink); font-size: 0.8rem }
 .row { justify-content: center; margin-top: 0.2rem }
-button { height: 2.6rem; padding-inline: 1.2rem; font-size: 1rem }
+button, .copy { height: 2.6rem; padding-inline: 1.2rem; font-size: 1rem }
+
+/* A daily win has three buttons, which have to share one row. */
+@media (width < 36rem) {
+  .ending:has(.copy) { padding-inline: 0.4rem }
+  .row:has(.copy) { gap: 0.3rem }
+  .row:has(.copy) > :global(button) { padding-inline: 0.55rem; font-size: 0.9rem }
+}

@@ -1,6 +1,8 @@
 // What takes the keyboard's place once a game has stopped.
 import ./rooms
+import ./score { score_of }
 import ./session
+import ./share { CopyResult }
 import ./stars { Stars }
 import ./tally { StreakTally }
 import ./wording
@@ -27,6 +29,7 @@ pub view Solved() {
     if session.place is :daily(_) { <StreakTally/> }
     <div class="row">
       <button on.click={session.start_over()}>"Play again"</button>
+      if score_of(game) is some(score) { <CopyResult class="copy" score={score}/> }
       if next is some(number) {
         <MainButton on.click={session.open(:house(number))}>"Next shelf"</MainButton>
       } else {

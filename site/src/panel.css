@@ -3,6 +3,7 @@
   max-width: calc(100vw - 1.5rem);
   background: var(--paper);
   color: var(--ink);
+  text-align: start;
 }
 
 /* Its top stays where it is, so that a button doesn't move when what's below it grows. */
