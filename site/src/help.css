@@ -45,6 +45,7 @@ h3 { margin: 0 0 0.5rem; font-size: 1.05rem }
   border-top: 1px solid #dccba6;
 }
 
+.days { grid-template-columns: 1fr 1fr }
 .notes ul { margin: 0; padding-left: 1.1rem }
 .notes section { margin: 0 }
 

@@ -52,6 +52,28 @@ pub view Help() {
         <shortcuts.Sheet commands={keys.commands}/>
       </section>
     </div>
+    <div class="notes days">
+      <section>
+        <h3>"The calendar"</h3>
+        <p>
+          "There's a new shelf every day, and the calendar has them all, from January 1, 2027 to "
+          "today. Each day shows its best stars, or that it's under way. Choose one to catch up, "
+          "and after a win, Copy result lets you challenge a friend. "
+          <span class="wide-only">
+            "The arrows move between days, and Page Up and Page Down between months."
+          </span>
+        </p>
+      </section>
+      <section>
+        <h3>"Your streak"</h3>
+        <p>
+          "Win a day's shelf on its own date, before your midnight, and the day gets a green "
+          "bubble. A later win earns its stars, but no bubble. Your streak is the number of days in "
+          "a row with a bubble, up to today, or up to yesterday until you've won today's. Your best "
+          "streak is the longest that you've had. The house's shelves don't count."
+        </p>
+      </section>
+    </div>
   </Panel>
 }
 

@@ -16,3 +16,9 @@ test "a newcomer is told how to start, until they've straightened a shelf" with 
   for key in ["t", "i", "p", "enter"] { tab.press(key) }
   expect not tab.is_visible(css(".welcome"))
 }
+
+test "the help explains the calendar and the streak" with test_tabs {
+  tab = open_tab("/")
+  tab.click("How to play")
+  expect tab.texts(css(".days h3")) == ["The calendar", "Your streak"]
+}
