@@ -1,5 +1,10 @@
 // A test's clock starts just after 09:00 UTC on March 1, 2027.
+import json
 import test_tabs { BrowserTab, css, open_blank_tab, open_tab, wait }
+import ./daily { daily_shelf }
+import ./helpers { date, solved }
+import ./marks { Marks }
+import ./progress { Progress }
 import ./player {
   cell, choose_day, february_28, make_moves, march_1, march_2, moves_left, streaks, ticket,
 }
@@ -189,4 +194,25 @@ test "the focus stays in the calendar when a month's button runs out, and Escape
   expect tab.is_focused(cell("2027-01-01"))
   tab.press("escape")
   expect tab.count(css("dialog")) == 0 and tab.is_focused("Calendar")
+}
+
+test "five years of wins are all found, with the one that came late" {
+  set_time_limit(120s)
+  var progress = Progress(), marks = Marks()
+  for day in first_day.through(date("2031-12-31")) {
+    won_on = if day == date("2031-12-01") { date("2031-12-02") } else { day }
+    marks.note(progress.note(solved(daily_shelf(day).puzzle), :play), false, won_on)
+  }
+
+  tab = open_blank_tab()
+  tab.store(:local, "progress", json.encode(progress))
+  tab.store(:local, "marks", json.encode(marks))
+  wait(1766 * 24h)
+  tab.visit("/")
+  tab.click("Calendar")
+  expect month_shown(tab) == "December 2031" and streaks(tab, part: "dialog") == "30 and 1795"
+  expect tab.count(css(".day .earned")) == 93 and tab.count(css(".day .bubble")) == 30
+  for _ in 0..48 { tab.press("pageup") }
+  expect month_shown(tab) == "December 2027"
+  expect tab.count(css(".day .earned")) == 93 and tab.count(css(".day .bubble")) == 31
 }
