@@ -31,10 +31,20 @@ fn best_streak(marked: Set<Int>) -> Int {
     }
   }
 
-  var best = 0
-  for last in marked {
-    // Each run is counted just once, from its end.
-    if not marked.has(last + 1) { best = max(best, run_ending(marked, last)) }
+  days = marked.keys()
+  (some(earliest), some(latest)) = (days.min(), days.max()) else return 0
+  var run = 0, best = 0
+  for day in earliest..latest + 1 {
+    invariant is_run(marked, day - 1, run) and not marked.has(day - 1 - run)
+    invariant best == 0 or any last in marked { is_run(marked, last, best) }
+    invariant every last: Int {
+      every length: Int {
+        if last < day and is_run(marked, last, length) { length <= best }
+      }
+    }
+
+    run = if marked.has(day) { run + 1 } else { 0 }
+    best = max(best, run)
   }
 
   best
