@@ -4,8 +4,8 @@ A word puzzle in a carpenter's level. The space between two words is the bubble,
 toward the lighter word each time you change the letters. Coax it to the center mark with the same
 weight on both sides, and the shelf hangs straight at last, so that the cat can sleep.
 
-There are 24 shelves in four rooms, and a new one every day. Your stars and unfinished games are
-kept in the browser.
+There are 24 shelves in four rooms, and a new one every day. Your stars, your streak and your
+unfinished games are kept in the browser.
 
 ## Playing
 
@@ -13,6 +13,9 @@ Pick a tile and tap a letter, or just type over the tiles. Before you commit to 
 shows both totals, where the bubble will go and whether that leaves two words. Then press **Let it
 go**, or Enter. **Undo** gives a move back. **Hint** marks the tiles to change, and a second press
 fills them in. **How to play** has a worked example and the keys.
+
+**Calendar** has every day's shelf so far. In it the arrows move between days, Home and End go to
+the ends of the week, and Page Up and Page Down turn the month.
 
     stet run --watch    # serves the page at http://127.0.0.1:8080
     stet prove          # proves the claims
@@ -37,6 +40,7 @@ Where the brief was open, the page decides like this.
 - The totals "taken before it moves" are of the new letters, on each side of the bubble's old place.
 - "Up to two" includes none, if the drift alone makes two words. A move that would change neither
   a letter nor the bubble is refused, so it can't be wasted.
+- A piece that isn't a word is red and crossed only while something is pencilled.
 - Both sides may be the same word.
 - There are about 15,500 built-in words, of one to six letters. The list was written for this page,
   and not taken from a dictionary, so it has gaps and may have the odd mistake. Solutions keep to
@@ -109,6 +113,18 @@ weight as given.
   shelf's mark, even if its saved moves had to be dropped.
 - Recording a game writes down its moves, keeps the better of its stars and the shelf's, and touches
   no shelf of another name.
+- Noting a daily game along with its stars marks its shelf exactly when it's a win on its own date.
+  Every other shelf stays marked or unmarked as it was, including one whose mark comes from an older
+  save. The marked days are just the dates of the marked shelves. Finding a shelf's date from its
+  name is only tested.
+- Given the marked days as numbers, the streak is the whole run that ends today, or yesterday if
+  today isn't marked, and the best streak is the longest run. Numbering the dates is only tested.
+- A link is accepted exactly when it's a real date from 2027 to today, written as YYYY-MM-DD, and
+  then it's for that date. Any other gets the right one of the two refusals. The calendar's check of
+  a day has the same range. That the page obeys them is only tested.
+- Just a daily win has a result to copy. It holds that game's date, stars, par and places of the
+  bubble, and has a hint exactly when that cost a star. Its type has no room for a letter. Writing
+  it as three lines is only tested.
 - The slope that's worked out for the shelf is zero only when the puzzle is solved, and otherwise
   leans toward the heavier side, if there is one.
 
@@ -131,7 +147,12 @@ only tested, and so is that a puzzle's own solution is shown after a win.
   dates are tried for both, and some generated dates for the first.
 - That the daily shelf goes by the player's own date, on both sides of UTC and across midnight.
 - That no puzzle changes the words that its saved game goes by. The house's 24 names are pinned, and
-  so are all the days of 2027 and a few others. Editing a word list can change a day's puzzle.
+  so are the everyday words, all the days to the end of 2031 and a few others. A new rarer word
+  could change a later day unnoticed.
+- What the calendar shows for each day, with up to five years of wins.
+- That a mark outlasts another tab's moves, its save at the same moment and storage that was full.
+  The marks are saved apart from the games, so only two daily wins within a few milliseconds of
+  each other could lose one.
 - That saved moves are read back as they were, which shelf the page opens at and which comes next.
 - Two tabs at once, which are compared with a plain model over 16 runs of random steps. They share
   hints and stars through the browser's storage. If that's full, the page says so, and what a tab
@@ -148,14 +169,18 @@ It's all in site/src, and each file's tests are beside it.
 | Files | What they hold |
 |-|-|
 | letters, words, level, route, puzzle, game, tilt, progress | The rules and their claims, with no vars or views |
+| days, marks, streak, link, score | The same, for the calendar, streaks, links and results |
 | solver, hint, house, daily, places | The puzzles, and the search that makes and checks them |
 | proofs/solver | The lemmas behind the solver's claims |
-| session, keys, sound, wording | The state, what changes it, and what the page says |
+| session, wall_clock, keys, sound, wording | The state, what changes it, and what the page says |
 | scene, spirit_level, ornaments, cat, geometry | The SVG drawing |
 | app, top_bar, bench, ticket, tools, ending, rooms, help, panel, stars | The HTML around it |
+| calendar, tally, share | The calendar, the two streaks and Copy result |
 
-The page uses Stet's look, icons, dialog, tooltips, shortcuts and list_keys. It leaves out three
-parts that might have fitted. extra/undo isn't needed, since a game's list of moves is already its
-history, and that list is what the claims are about. Toasts would put a refusal far from the letters
-that it's about. extra/data_table is for rows to sort and filter, and the move ticket and the five
-weights are short lists in a fixed order.
+The page uses Stet's look, icons, dialog, toasts, tooltips, shortcuts and list_keys. It leaves out
+two parts that might have fitted. extra/undo isn't needed, since a game's list of moves is already
+its history, and that list is what the claims are about. extra/data_table is for rows to sort and
+filter, and the move ticket, the five weights and a month's days are in a fixed order. A refused
+move isn't a toast, which would be far from the letters that it's about, and nor is a refused link,
+which has to show until a shelf is opened. The calendar doesn't use list_keys, since its arrows go
+two ways and on into other months.
