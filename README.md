@@ -25,6 +25,13 @@ the ends of the week, and Page Up and Page Down turn the month.
 It's written in Stet, whose pages are experimental and have been tried mostly in Chromium. This one
 has been tried only there. It needs Node 22.15 or later to build.
 
+## Questions for the owner
+
+- Should **Clear them** also end the streak? Its question names only stars and saved moves, and a
+  marked day is never unmarked, so the marks and both streaks stay.
+- Should it wipe a hint that no win has paid for yet? Stars are earned again "by the usual rules",
+  in which only playing again after a win wipes a hint, so that hint stays and costs its star.
+
 ## The rules
 
 1. Every letter has a weight: AEIOU 1, LNRST 2, CDGHMP 3, BFKWY 5 and JQVXZ 8.
@@ -61,6 +68,21 @@ Where the brief was open, the page decides like this.
 - A hint belongs to its shelf, so it counts in every tab, and playing again wipes it in every tab.
   The win has to come after the hint: an older one that's still showing in another tab won't do.
   A tab that's still playing the game that took the hint marks the shelf again as it goes on.
+- While the player has no star, the welcome note shows on TEA POT and on any daily shelf. It doesn't
+  cover the shelf.
+
+### Knocking them all crooked
+
+- **Knock them all crooked** is at the foot of Shelves, and is disabled while no shelf or day has a
+  star or a saved move. It asks first. **Keep them**, or Escape, changes nothing.
+- **Clear them** takes the stars and the saved moves off every shelf and day, and opens TEA POT.
+  Straight afterwards, each one opens at its start with its whole allowance.
+- No star is ever lost except by Clear them. Stars that were cleared come back only by a new winning
+  move, whatever another tab does.
+- Another tab keeps the game on its screen, and saves it as usual at its next move.
+- The days' marks, both streaks and the sound setting stay as they were.
+- A shelf's hint is treated as if its saved game had been restarted. So it's wiped if that game is a
+  win that came after the hint, and otherwise it stays.
 
 ### The calendar, streaks and links
 
