@@ -16,6 +16,10 @@ data Record {
 
 Record is Json
 
+fn Record.is_won(self) -> Bool {
+  Route.read(@route) is some(route) and route.end().is_solved()
+}
+
 // What the player has done to a game, or in the case of a restart, has asked for.
 pub type Deed = play | hint | restart
 
@@ -99,6 +103,11 @@ pub fn Progress.note(edit self, game: Game, deed: Deed) -> Game {
   // Playing again, however badly, never loses a star.
   claim every name, record in old @records { @stars(name) >= record.stars }
 
+  // Nothing but a win adds one, so playing again can't bring back stars that were cleared.
+  claim if deed == :restart or not is_won {
+    every any_shelf: Text { @stars(any_shelf) == old @stars(any_shelf) }
+  }
+
   name = game.puzzle.name()
   owes_for_hint = deed == :hint or game.owes_for_hint
   has_fresh_hint = owes_for_hint or @has_fresh_hint(name)
@@ -115,6 +124,31 @@ pub fn Progress.note(edit self, game: Game, deed: Deed) -> Game {
   }
 
   noted
+}
+
+// Takes the stars and the moves off every shelf. A hint goes only where Play again would wipe it.
+pub fn Progress.clear(edit self) {
+  claim every name: Text { @stars(name) == 0 and not @has_moves(name) }
+  claim every puzzle: Puzzle {
+    @resume(puzzle).level() == puzzle.start() and @resume(puzzle).moves_left() == puzzle.allowance
+  }
+
+  claim every name: Text {
+    @is_helped(name)
+      == (old @has_fresh_hint(name)
+        or ((old @records).get(name) is some(record) and record.is_helped and not record.is_won()))
+  }
+
+  // Clearing is no way to take a hint for free.
+  claim every name: Text { @has_fresh_hint(name) == old @has_fresh_hint(name) }
+
+  @records.retain(
+    (_, record) => record.has_fresh_hint or (record.is_helped and not record.is_won())
+  )
+  for _, edit record in @records {
+    record.stars = 0
+    record.route = ""
+  }
 }
 
 // The saved moves are played again under the rules, and dropped if they don't hold up. A hint is
@@ -141,6 +175,12 @@ fn Progress.replay(self, puzzle: Puzzle) -> Game? {
 }
 
 pub fn Progress.has_any_star(self) -> Bool { @records.any((_, record) => record.stars > 0) }
+
+pub fn Progress.can_clear(self) -> Bool {
+  claim result == any name: Text { @stars(name) > 0 or @has_moves(name) }
+
+  @has_any_star() or @records.any((name, _) => @has_moves(name))
+}
 
 pub fn Progress.house_stars(self) -> Int { shelves.sum(shelf => @stars(shelf.puzzle.name())) }
 

@@ -70,3 +70,36 @@ test "the next crooked shelf skips the straight ones, and wraps round" {
   expect progress.next_crooked(5) is none
   expect progress.straight_shelves() == 24 and progress.house_stars() == 72
 }
+
+test "clearing leaves every shelf at its start, with no stars" {
+  var progress = Progress(), game = Game(shelves[0].puzzle)
+  _ = progress.note(game, :hint)
+  expect not progress.can_clear()
+  play(edit game, "tospot")
+  _ = progress.note(game, :play)
+  expect progress.can_clear()
+  for number in 1..24 { _ = progress.note(won(number), :play) }
+  progress.clear()
+  expect not progress.can_clear() and progress.house_stars() == 0
+  for shelf in shelves {
+    expect progress.resume(shelf.puzzle).route == Route(shelf.puzzle.start())
+  }
+
+  // A star is enough, without any moves.
+  for deed in [Deed.play, :restart] { _ = progress.note(won(1), deed) }
+  expect progress.can_clear()
+}
+
+test "clearing leaves a hint just as restarting the saved game would, however often it's done" {
+  route = each("TEA POT", "TEA POT, TO SPOT", "TEA POT, TIP POT", "TEA POT, JAR TAX")
+  (stars, is_helped, has_fresh_hint) = (each(0, 2), each(false, true), each(false, true))
+  var cleared = Progress()
+  cleared.records["TEA POT"] = Record { stars, route, is_helped, has_fresh_hint }
+  var restarted = copy cleared
+  game = restarted.note(restarted.resume(shelves[0].puzzle), :restart)
+  for _ in 0..2 {
+    cleared.clear()
+    expect cleared.resume(shelves[0].puzzle) == game and cleared.stars("TEA POT") == 0
+    expect cleared.has_fresh_hint("TEA POT") == has_fresh_hint
+  }
+}
