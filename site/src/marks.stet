@@ -46,6 +46,22 @@ pub fn Marks.note(edit self, game: Game, had_stars: Bool, today: Date) {
   @on_the_day[name] = day == today or @has(name, had_stars)
 }
 
+// Writes down the marks that rest on stars alone, so that they outlast those stars.
+pub fn Marks.preserve(edit self, progress: Progress) {
+  claim every name: Text {
+    is_marked(self, progress, name) == is_marked(old self, progress, name)
+  }
+
+  // With the stars gone, just the same days are marked.
+  claim every name: Text {
+    if day_named(name) is not none { @has(name, false) == is_marked(old self, progress, name) }
+  }
+
+  for name in progress.names() {
+    if day_named(name) is not none and is_marked(self, progress, name) { @on_the_day[name] = true }
+  }
+}
+
 pub fn is_marked(marks: Marks, progress: Progress, name: Str) -> Bool {
   marks.has(name, progress.stars(name) > 0)
 }

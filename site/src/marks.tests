@@ -23,8 +23,21 @@ test "wins from before there were marks count, but not the house's or unfinished
   expect marked_days(Marks(), progress) == Set.of([date("2027-02-27"), date("2029-02-03")])
 }
 
+test "clearing keeps the marks, even those from before there were any, and adds none" {
+  var marks = Marks(), progress = Progress()
+  _ = progress.note(win_on("2027-02-26"), :play)
+  _ = progress.note(win_on("2027-02-27").restarted(), :hint)
+  for day in ["2027-02-28", "2027-03-01"] {
+    marks.note(progress.note(win_on(day), :play), false, date("2027-03-01"))
+  }
+
+  marks.preserve(progress)
+  progress.clear()
+  expect marked_days(marks, progress) == Set.of([date("2027-02-26"), date("2027-03-01")])
+}
+
 type Few = Int where 0 <= it < 3
-data Turn { day: Few, today: Few, is_won: Bool, deed: Deed }
+data Turn { day: Few, today: Few, is_won: Bool, deed: Deed, is_cleared_first: Bool }
 
 test "marks agree with a plain set, however the date moves" (turns: List<Turn>) {
   set_time_limit(120s)
@@ -33,6 +46,11 @@ test "marks agree with a plain set, however the date moves" (turns: List<Turn>) 
   var marks = Marks(), progress = Progress(), model = Set.of([date(days[0])])
   _ = progress.note(wins[0], :play)
   for turn in turns {
+    if turn.is_cleared_first {
+      marks.preserve(progress)
+      progress.clear()
+    }
+
     game = if turn.is_won { wins[turn.day] } else { wins[turn.day].restarted() }
     had_stars = progress.stars(game.puzzle.name()) > 0
     marks.note(progress.note(game, turn.deed), had_stars, date(days[turn.today]))
