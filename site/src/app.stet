@@ -1,3 +1,4 @@
+import widgets/dialog
 import widgets/toasts { ToastList }
 import ./bench { Bench }
 import ./calendar { Calendar }
@@ -5,6 +6,7 @@ import ./daily
 import ./help { Help, Welcome }
 import ./hint
 import ./keys
+import ./progress
 import ./rooms { Rooms }
 import ./scene { Scene }
 import ./session
@@ -21,6 +23,10 @@ with Copier = BrowserCopier {}
 claim never uses hint.way_to_win except [session.give_hint]
 claim never uses solver.Solver.solve except [session.give_hint, daily.daily_shelf]
 
+// No handler can clear the shelves unless the player has said yes.
+claim before session.clear_shelves() { dialog.confirm returned true }
+claim never uses progress.Progress.clear except [session.clear_shelves]
+
 view Page() {
   <div class="page light room-{session.room.name}" on.keydown={keys.press(event)}>
     <TopBar/>
@@ -33,6 +39,7 @@ view Page() {
     <Rooms/>
     <Calendar/>
     <Help/>
+    <dialog.ConfirmDialog/>
     <ToastList/>
   </div>
 }

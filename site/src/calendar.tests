@@ -6,7 +6,8 @@ import ./helpers { date, solved }
 import ./marks { Marks }
 import ./progress { Progress }
 import ./player {
-  cell, choose_day, february_28, make_moves, march_1, march_2, moves_left, streaks, ticket,
+  cell, choose_day, clear_them, february_28, make_moves, march_1, march_2, moves_left, streaks,
+  ticket,
 }
 
 with test_tabs
@@ -134,6 +135,24 @@ test "wins that were saved before the calendar count as won on the day, even onc
   tab.click("Daily shelf")
   make_moves(tab, march_1)
   expect streaks(tab) == "3 and 3"
+}
+
+test "clearing takes the days' stars and moves, and leaves the link behind" {
+  tab = open_tab("/")
+  choose_day(tab, "2027-02-28")
+  make_moves(tab, february_28)
+  tab.visit("/?day=2027-02-27")
+  make_moves(tab, "BAG TAMES")
+  clear_them(tab)
+  tab.reload()
+  expect ticket(tab) == ["TEA POT"] and tab.address() == "/"
+  for button in ["Calendar", "Previous month"] { tab.click(button) }
+  expect square(tab, "2027-02-28") == "" and square(tab, "2027-02-27") == ""
+  tab.click("Close")
+  for (day, start) in [("2027-02-28", "FADES ARM"), ("2027-02-27", "SAG TAMES")] {
+    choose_day(tab, day)
+    expect ticket(tab) == [start] and moves_left(tab) == "5 moves left"
+  }
 }
 
 test "a calendar that's open at midnight offers the new day" {

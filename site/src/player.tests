@@ -47,3 +47,17 @@ pub fn choose_day(tab: BrowserTab, day: Str) {
   while tab.count(cell(day)) == 0 { tab.click("Previous month") }
   tab.click(cell(day))
 }
+
+pub const knock_button = "Knock them all crooked"
+
+pub fn clear_them(tab: BrowserTab) {
+  for button in ["Shelves", knock_button, "Clear them"] { tab.click(button) }
+}
+
+// What Shelves says of the whole house.
+pub fn look_up_tally(tab: BrowserTab) -> Text {
+  tab.click("Shelves")
+  shown = tab.texts(css(".tally")).join("")
+  tab.click("Close")
+  shown
+}

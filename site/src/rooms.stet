@@ -1,4 +1,6 @@
 // The list of every shelf in the house, from which to choose one.
+import widgets/dialog
+import widgets/toasts
 import ./game { most_stars }
 import ./house { Room, shelves }
 import ./panel { Panel }
@@ -16,6 +18,24 @@ action choose(number: Int) {
   @is_open = false
   await next_draw()
   session.open(:house(number))
+}
+
+action knock_crooked() {
+  skip if running
+
+  is_sure = await dialog.confirm(
+    "Clear your stars and saved moves from every shelf, in the house and in the calendar?",
+    detail: "This can't be undone.",
+    accept: "Clear them",
+    decline: "Keep them",
+    is_destructive: true,
+  )
+
+  if not is_sure { return }
+  @is_open = false
+  await next_draw()
+  session.clear_shelves()
+  toasts.show("Every shelf is crooked again.")
 }
 
 pub view Rooms() {
@@ -36,6 +56,11 @@ pub view Rooms() {
         }
       </section>
     }
+    <footer>
+      <button disabled={not progress.can_clear()} on.click={knock_crooked()}>
+        "Knock them all crooked"
+      </button>
+    </footer>
   </Panel>
 }
 

@@ -1,5 +1,8 @@
-import test_tabs { css, open_tab }
-import ./player { make_move, moves_left, ticket, tiles, write }
+import test_tabs { BrowserTab, css, open_tab }
+import ./player {
+  choose_day, clear_them, knock_button, look_up_tally, make_move, make_moves, moves_left, ticket,
+  tiles, write,
+}
 
 with test_tabs
 
@@ -78,4 +81,101 @@ test "the whole house can be straightened, one shelf after another" {
   }
 
   expect tab.is_visible("Dead level!")
+}
+
+fn can_knock(tab: BrowserTab) -> Bool {
+  tab.click("Shelves")
+  is_enabled = tab.is_enabled(knock_button)
+  tab.click("Close")
+  is_enabled
+}
+
+fn win_two_shelves(tab: BrowserTab) {
+  make_moves(tab, "TIP POT")
+  tab.click("Next shelf")
+  make_moves(tab, "JAMS BOON, JAMS BODY")
+}
+
+test "there's nothing to knock crooked until some shelf has a star or a saved move" {
+  tab = open_tab("/")
+  expect not can_knock(tab)
+  choose_day(tab, "2027-02-27")
+  make_moves(tab, "BAG TAMES")
+  expect can_knock(tab)
+  tab.click("Undo")
+  expect not can_knock(tab)
+  tab.click("Hint")
+  expect not can_knock(tab)
+}
+
+test "Keep them has the focus, and like Escape it changes nothing and leaves Shelves open" {
+  tab = open_tab("/")
+  win_two_shelves(tab)
+  tab.click("Shelves")
+  before = tab.stored(:local, "progress")
+  for key in ["enter", "escape"] {
+    tab.press_in(knock_button, "enter")
+    expect tab.is_visible(
+      "Clear your stars and saved moves from every shelf, in the house and in the calendar?"
+    )
+    expect tab.is_visible("This can't be undone.") and tab.is_focused("Keep them")
+    tab.press(key)
+    expect tab.count(css("dialog")) == 1 and tab.is_focused(knock_button)
+    expect tab.texts(css(".tally")) == ["2 of 24 shelves straight, 6 of 72 stars"]
+    expect tab.stored(:local, "progress") == before
+  }
+
+  tab.reload()
+  expect look_up_tally(tab) == "2 of 24 shelves straight, 6 of 72 stars"
+}
+
+test "Clear them puts every shelf back to its start, opens TEA POT and leaves the sound on" {
+  tab = open_tab("/")
+  win_two_shelves(tab)
+  tab.click("Next shelf")
+  make_moves(tab, "JOTS CONE")
+  tab.click("Sound")
+  clear_them(tab)
+  expect ticket(tab) == ["TEA POT"] and moves_left(tab) == "3 moves left"
+  expect tab.count(css("dialog")) == 0 and tab.is_visible(css(".welcome"))
+  expect tab.is_visible("Every shelf is crooked again.")
+  tab.reload()
+  expect ticket(tab) == ["TEA POT"] and tab.attribute("Sound", "aria-pressed") == "true"
+  expect look_up_tally(tab) == "0 of 24 shelves straight, 0 of 72 stars" and not can_knock(tab)
+  for name in ["JAM SPOON", "HOT SCONE"] {
+    for button in ["Shelves", "{name}, par 2, 0 stars"] { tab.click(button) }
+    expect ticket(tab) == [name] and moves_left(tab) == "4 moves left"
+  }
+}
+
+test "a cleared shelf earns just the stars of its new win" {
+  tab = open_tab("/")
+  for button in ["Shelves", "JAM SPOON, par 2, 0 stars"] { tab.click(button) }
+  make_moves(tab, "JAMS BOON, JAMS BODY")
+  clear_them(tab)
+  for button in ["Shelves", "JAM SPOON, par 2, 0 stars"] { tab.click(button) }
+  make_moves(tab, "YAM SPOON, JAMS BOON, JAMS BODY")
+  expect look_up_tally(tab) == "1 of 24 shelves straight, 2 of 72 stars"
+}
+
+test "the shelves can be cleared from the keyboard, on a small phone" {
+  tab = open_tab("/")
+  tab.set_reduced_motion(true)
+  tab.resize(360, 700)
+  make_moves(tab, "TIP POT")
+  tab.press_in("Shelves", "enter")
+  for _ in shelves { tab.press("tab") }
+  expect tab.is_focused(knock_button)
+  tab.press("space")
+  for target in [knock_button, css("dialog:not(.panel)"), "Keep them", "Clear them"] {
+    box = tab.bounding_box(target)
+    expect box.x >= 0.0 and box.x + box.width <= 360.0
+    expect box.y >= 0.0 and box.y + box.height <= 700.0
+  }
+
+  // A double tap can't give the answer.
+  expect not tab.bounding_box(knock_button).overlaps(tab.bounding_box("Clear them"))
+  expect not tab.overflows_horizontally(css("html, dialog"))
+  for key in ["tab", "enter"] { tab.press(key) }
+  expect ticket(tab) == ["TEA POT"] and tab.is_focused(css("#tile-0"))
 }

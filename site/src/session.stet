@@ -17,8 +17,9 @@ import ./wording
 live saved = storage.slot("progress", Progress())
 pub live progress = @saved.value
 
-// The marks are saved apart, and only by a daily win. So they outlast two tabs that save a move at
-// once, and a tab that still has an older page, which would drop any field that it didn't know.
+// The marks are saved apart, and only by a daily win or a clearing. So they outlast two tabs that
+// save a move at once, and a tab that still has an older page, which would drop any field that it
+// didn't know.
 live saved_marks = storage.slot("marks", Marks())
 pub live marked = marked_days(@saved_marks.value, @progress)
 
@@ -166,6 +167,16 @@ pub fn open(destination: Place) {
   })
 
   begin()
+}
+
+// The marks are saved first, since some may rest on the stars. If there's no room for them yet, the
+// clearing makes some, and opening the shelf catches them up.
+pub fn clear_shelves() {
+  @saved.read_again()
+  newest = @progress
+  @saved_marks.change(it => it.preserve(newest))
+  @saved.change(it => it.clear())
+  open(:house(0))
 }
 
 fn forget_link() {
