@@ -155,6 +155,35 @@ test "clearing takes the days' stars and moves, and leaves the link behind" {
   }
 }
 
+test "clearing keeps the marks and the streak, and another tab's calendar loses just the stars" {
+  (tab, other) = (open_tab("/"), open_tab("/"))
+  choose_day(tab, "2027-03-01")
+  make_moves(tab, march_1)
+  other.click("Calendar")
+  expect square(other, "2027-03-01") == "***o"
+  clear_them(tab)
+  expect square(other, "2027-03-01") == "o" and streaks(other, part: "dialog") == "1 and 1"
+  wait(24h)
+  choose_day(tab, "2027-03-01")
+  make_moves(tab, march_1)
+  expect square(other, "2027-03-01") == "***o" and streaks(tab) == "1 and 1"
+}
+
+test "clearing keeps an older page's marks, even if this tab slept or the storage was full" {
+  tab = open_tab("/")
+  make_moves(tab, "TIP POT")
+  record = `{"stars":3,"route":"FADES ARM","is_helped":false}`
+  saved = `{"records":{"FADES ARM":` + record + "}}"
+  tab.store(:local, "progress", saved, is_heard: each(false, true))
+  tab.set_storage_full(each(false, true))
+  clear_them(tab)
+  tab.set_storage_full(false)
+  make_moves(tab, "TO SPOT")
+  tab.reload()
+  for button in ["Calendar", "Previous month"] { tab.click(button) }
+  expect square(tab, "2027-02-28") == "o" and streaks(tab, part: "dialog") == "1 and 1"
+}
+
 test "a calendar that's open at midnight offers the new day" {
   tab = open_tab("/")
   tab.click("Calendar")
@@ -215,7 +244,7 @@ test "the focus stays in the calendar when a month's button runs out, and Escape
   expect tab.count(css("dialog")) == 0 and tab.is_focused("Calendar")
 }
 
-test "five years of wins are all found, with the one that came late" {
+test "five years of wins are all found, with the one that came late, and can be cleared" {
   set_time_limit(120s)
   var progress = Progress(), marks = Marks()
   for day in first_day.through(date("2031-12-31")) {
@@ -234,4 +263,9 @@ test "five years of wins are all found, with the one that came late" {
   for _ in 0..48 { tab.press("pageup") }
   expect month_shown(tab) == "December 2027"
   expect tab.count(css(".day .earned")) == 93 and tab.count(css(".day .bubble")) == 31
+  tab.click("Close")
+  clear_them(tab)
+  tab.click("Calendar")
+  expect tab.count(css(".day .earned")) == 0 and tab.count(css(".day .bubble")) == 30
+  expect streaks(tab, part: "dialog") == "30 and 1795"
 }

@@ -1,7 +1,7 @@
 // Each tab has a game of its own, but they share a shelf's stars and the mark of its hint.
 import random
 import test_tabs { BrowserTab, css, open_blank_tab, open_tab }
-import ./player { make_move, ticket }
+import ./player { clear_them, knock_button, look_up_tally, make_move, make_moves, ticket }
 
 with test_tabs
 
@@ -129,7 +129,82 @@ test "a new tab opens at the shelf that was last played on, in any tab" {
   expect ticket(open_tab("/")) == ["TEA POT", "TO SPOT"]
 }
 
-type Step = hint | dawdle | finish | undo | restart | reload | reopen
+const no_stars = "0 of 24 shelves straight, 0 of 72 stars"
+
+test "other tabs keep their games through a clearing, and only a new win earns stars" {
+  (first, second, third) = (open_tab("/"), open_tab("/"), open_tab("/"))
+  make_move(first, "tip")
+  for button in ["Shelves", "JAM SPOON, par 2, 0 stars"] { second.click(button) }
+  make_moves(second, "JAMS BOON")
+  clear_them(third)
+  for key in ["enter", "?", "control+z"] { first.press_in(css("#tile-0"), key) }
+  expect ticket(first) == ["TEA POT", "TIP POT"] and look_up_tally(first) == no_stars
+  first.click("Play again")
+  expect look_up_tally(first) == no_stars
+  make_moves(second, "JAMS BODY")
+  for tab in [first, second, third] {
+    expect look_up_tally(tab) == "1 of 24 shelves straight, 3 of 72 stars"
+  }
+}
+
+test "a tab that slept through a clearing doesn't bring the stars back" {
+  (clearer, sleeper) = (open_tab("/"), open_tab("/", browser: "sleeper"))
+  for tab in [clearer, sleeper] { make_move(tab, "tip") }
+  clear_them(clearer)
+  sleeper.store(:local, "progress", clearer.stored(:local, "progress"), is_heard: false)
+  sleeper.click(each("Play again", "Next shelf"))
+  expect look_up_tally(sleeper) == no_stars
+  sleeper.reload()
+  expect look_up_tally(sleeper) == no_stars
+}
+
+test "a tab whose save failed keeps its own stars until a reload, and can't undo a clearing" {
+  (clearer, stuck) = (open_tab("/"), open_tab("/"))
+  make_move(stuck, "tip")
+  stuck.click("Next shelf")
+  stuck.set_storage_full(true)
+  make_moves(stuck, "JAMS BOON, JAMS BODY")
+  stuck.set_storage_full(false)
+  clear_them(clearer)
+  stuck.click(each("Play again", "Next shelf"))
+  expect look_up_tally(stuck) == "2 of 24 shelves straight, 6 of 72 stars"
+  expect stuck.is_visible("Your changes couldn't be saved on this device.")
+  stuck.reload()
+  for tab in [clearer, stuck] { expect look_up_tally(tab) == no_stars }
+}
+
+test "what another tab wins while the question is open is cleared too" {
+  (first, second) = (open_tab("/"), open_tab("/"))
+  make_move(first, "tos")
+  for button in ["Shelves", knock_button] { first.click(button) }
+  make_move(second, "tip")
+  first.click("Clear them")
+  expect ticket(first) == ["TEA POT"] and look_up_tally(second) == no_stars
+}
+
+test "clearing wipes a hint that a win has paid for, but not one that's still owed" {
+  (letters, stars) = each(("tip", 3), ("tos", 2))
+  tab = open_tab("/")
+  tab.click("Hint")
+  make_move(tab, letters)
+  clear_them(tab)
+  make_move(tab, "tip")
+  expect stars_won(tab) == stars
+}
+
+test "a clearing that couldn't be saved is saved at the next move" {
+  tab = open_tab("/")
+  make_move(tab, "tip")
+  tab.set_storage_full(true)
+  clear_them(tab)
+  expect ticket(tab) == ["TEA POT"] and look_up_tally(tab) == no_stars
+  tab.set_storage_full(false)
+  make_move(tab, "tos")
+  tab.reload()
+  expect look_up_tally(tab) == no_stars
+}
+
+type Step = hint | dawdle | finish | undo | restart | reload | reopen | clear
 
 // A plain model of TEA POT, which is won either at once or by the long way round.
 const long_way: List<Text> = ["TEA POT", "TO SPOT", "JOT POT", "JOT BOW"]
@@ -145,7 +220,7 @@ test "two tabs agree with a plain model of the moves, the hint and the stars" {
   tabs = [open_tab("/"), open_tab("/")]
   var latest: List<Text> = ["TEA POT"], hint = Hint.not_taken, best = 0
   var games = [latest, latest], owes = [false, false]
-  for _ in 0..50 {
+  for _ in 0..57 {
     (which, step) = (rng.below(2), Step.all[rng.below(Step.all.size)])
     tab = tabs[which]
     edit levels = games[which]
@@ -186,6 +261,14 @@ test "two tabs agree with a plain model of the moves, the hint and the stars" {
         tab.click("TEA POT, par 1, {best} {if best == 1 { "star" } else { "stars" }}")
         levels = latest
         owes[which] = false
+      }
+      :clear => {
+        if best == 0 and latest.size == 1 { continue }
+        clear_them(tab)
+        if is_won(latest) and hint == :paid_for { hint = :not_taken }
+        levels = ["TEA POT"]
+        owes[which] = false
+        best = 0
       }
     }
 
