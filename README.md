@@ -68,8 +68,8 @@ Where the brief was open, the page decides like this.
 - A hint belongs to its shelf, so it counts in every tab, and playing again wipes it in every tab.
   The win has to come after the hint: an older one that's still showing in another tab won't do.
   A tab that's still playing the game that took the hint marks the shelf again as it goes on.
-- While the player has no star, the welcome note shows on TEA POT and on any daily shelf. It doesn't
-  cover the shelf.
+- While the player has no star, the welcome note shows on TEA POT and on any daily shelf. On a day's
+  it's above the shelf, at any width, so that it covers nothing.
 
 ### Knocking them all crooked
 

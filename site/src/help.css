@@ -63,9 +63,12 @@ h3 { margin: 0 0 0.5rem; font-size: 1.05rem }
 
 .welcome button { text-decoration: underline }
 
-/* Where there's room, it's a note stuck to the wall beside the shelf. */
+/* Where there's room, it's a note stuck to the wall beside TEA POT. A day's shelf is too long for
+   that, so there it stays above. */
 @media (width >= 64rem) {
-  .welcome {
+  .welcome { align-self: center }
+
+  .welcome.beside {
     position: absolute;
     top: 4.2rem;
     left: 1rem;

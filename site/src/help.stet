@@ -78,9 +78,9 @@ pub view Help() {
 }
 
 pub view Welcome() {
-  if session.place != :house(0) or session.progress.has_any_star() { return }
+  if session.place is not :house(0) | :daily(_) or session.progress.has_any_star() { return }
 
-  <p class="welcome">
+  <p class="welcome" class.beside={session.place is :house(_)}>
     <b>"The space between the words is a bubble, and it drifts toward the lighter one. "</b>
     "Pick a tile, then a new letter for it. "
     <button class="link" on.click={show()}>"See an example"</button>

@@ -1,4 +1,5 @@
 import test_tabs { css, open_tab }
+import ./player { choose_day, february_28, make_moves }
 
 test "the help works through an example, whose sums are right" with test_tabs {
   tab = open_tab("/")
@@ -15,6 +16,34 @@ test "a newcomer is told how to start, until they've straightened a shelf" with 
   expect tab.is_visible(css(".welcome"))
   for key in ["t", "i", "p", "enter"] { tab.press(key) }
   expect not tab.is_visible(css(".welcome"))
+}
+
+test "a friend who comes by a link is welcomed too, until they have a star" with test_tabs {
+  tab = open_tab("/?day=2027-02-28")
+  expect tab.is_visible(css(".welcome"))
+  for button in ["Shelves", "JAM SPOON, par 2, 0 stars"] { tab.click(button) }
+  expect not tab.is_visible(css(".welcome"))
+  choose_day(tab, "2027-02-28")
+  expect tab.is_visible(css(".welcome"))
+  make_moves(tab, february_28)
+  expect not tab.is_visible(css(".welcome"))
+  choose_day(tab, "2027-02-27")
+  expect not tab.is_visible(css(".welcome"))
+  for button in ["Shelves", "TEA POT, par 1, 0 stars"] { tab.click(button) }
+  expect not tab.is_visible(css(".welcome"))
+}
+
+test "the welcome is clear of a day's shelf, whichever way that leans" with test_tabs {
+  tab = open_tab("/?day={each("2027-02-28", "2027-03-01")}")
+  tab.set_reduced_motion(true)
+  for (width, height) in [(1280, 800), (360, 700), (1024, 768), (1024, 1000), (1920, 1080)] {
+    tab.resize(width, height)
+    note = tab.bounding_box(css(".welcome"))
+    expect note.y >= 0.0 and not tab.overflows_horizontally(css("html"))
+    for box in tab.bounding_boxes(css(".scene :is(path, rect, circle, ellipse)")) {
+      expect not box.overlaps(note)
+    }
+  }
 }
 
 test "the help explains the calendar and the streak" with test_tabs {
