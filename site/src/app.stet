@@ -23,8 +23,8 @@ with Copier = BrowserCopier {}
 claim never uses hint.way_to_win except [session.give_hint]
 claim never uses solver.Solver.solve except [session.give_hint, daily.daily_shelf]
 
-// No handler can clear the shelves unless the player has said yes.
-claim before session.clear_shelves() { dialog.confirm returned true }
+// No handler can clear the shelves without going through the action that asks first.
+claim never uses session.clear_shelves except [rooms.knock_crooked]
 claim never uses progress.Progress.clear except [session.clear_shelves]
 
 view Page() {
