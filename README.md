@@ -134,7 +134,12 @@ weight as given.
   stars, and nor does the game that took it, while that stays open. A game that's resumed has its
   shelf's mark, even if its saved moves had to be dropped.
 - Recording a game writes down its moves, keeps the better of its stars and the shelf's, and touches
-  no shelf of another name.
+  no shelf of another name. Recording a restart, or a game that isn't won, changes no stars.
+- Clearing leaves no shelf with a star or a saved move, and every puzzle then resumes at its start
+  with its whole allowance. It wipes a hint only if the saved game is a win that came after it. The
+  check behind the button finds something to clear exactly when there's a star or a saved move.
+- Once the marks have been written down for a clearing, just the same days are marked without their
+  stars. That the page does this first is only tested.
 - Noting a daily game along with its stars marks its shelf exactly when it's a win on its own date.
   Every other shelf stays marked or unmarked as it was, including one whose mark comes from an older
   save. The marked days are just the dates of the marked shelves. Finding a shelf's date from its
@@ -151,8 +156,10 @@ weight as given.
   leans toward the heavier side, if there is one.
 
 The proofs stop at the handlers and the browser's storage. The compiler checks that only the Hint
-handler and the making of a day's puzzle run the solver. That each handler records what it did is
-only tested, and so is that a puzzle's own solution is shown after a win.
+handler and the making of a day's puzzle run the solver, and that only Knock them all crooked clears
+the shelves. That it waits for Clear them is only tested. So is that each handler records what it
+did, that a won game is recorded only at its winning move, and that a puzzle's own solution is shown
+after a win.
 
 ## What's checked as it runs
 
@@ -173,12 +180,16 @@ only tested, and so is that a puzzle's own solution is shown after a win.
   could change a later day unnoticed.
 - What the calendar shows for each day, with up to five years of wins.
 - That a mark outlasts another tab's moves, its save at the same moment and storage that was full.
-  The marks are saved apart from the games, so only two daily wins within a few milliseconds of
-  each other could lose one.
+  The marks are saved apart from the games, so only a daily win within a few milliseconds of
+  another, or of a clearing, could lose one. A mark from before the calendar could also be lost by a
+  clearing in a tab that can't save its marks.
 - That saved moves are read back as they were, which shelf the page opens at and which comes next.
 - Two tabs at once, which are compared with a plain model over 16 runs of random steps. They share
   hints and stars through the browser's storage. If that's full, the page says so, and what a tab
   has done since stays in that tab. If both save within a few milliseconds, one save may be lost.
+- That cleared stars stay cleared, in a tab that still shows a win, slept through the clearing or
+  couldn't save. One that couldn't save goes on showing its own stars until it's reloaded. A
+  clearing is a save like any other, so it can fail or be lost in the two ways above.
 - Everything on the screen: the handlers, the figures and the drawing, saving and reloading, held
   keys, double clicks and fitting a phone. One test plays all 24 shelves from the keyboard.
 
