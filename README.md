@@ -109,6 +109,14 @@ Dates are the player's own.
 These hold for every input, whenever the call returns. They take the word list and each letter's
 weight as given.
 
+**The proofs are about the rules, and stop at the buttons, the screen and the browser's storage.**
+It's only tested that the page asks the rules and obeys them, that it records each thing you do, and
+that saved moves are read back as they were. So "no star is ever lost", "cleared stars stay cleared"
+and "only a win on the day marks it" are proved only in the parts below. Each can fail if the
+storage has been full or two tabs save at the same moment. REVIEWS.md has examples.
+
+### Moves
+
 - A move is accepted exactly when rules 2 to 4 allow it and it changes something, and it leaves the
   letters and the bubble where those rules say. The bubble never jumps or goes toward the heavier
   side.
@@ -116,50 +124,60 @@ weight as given.
   reads.
 - A game holds only legal moves from its puzzle's start, and never more than its allowance, which is
   par plus two. A refused move changes nothing, and undoing a move takes back just that one.
-- A level counts as solved exactly when its two words have the same length and the same weight. The
-  winning move is always a tie.
-- No puzzle can exist, in the house or on any day, without a legal solution within its allowance.
-- The solver misses nothing. If its words can win within the limit, it finds a shortest way, for all
-  its pruning and whatever it remembers from earlier searches.
-- The search for a hint comes back empty only if no run of legal moves can win in the moves that are
-  left. What it finds is legal, starts where the player is and fits in those moves. It makes par if
-  that can still be done. If everyday words can win, it's one of their shortest ways, unless those
-  miss par and rarer words make it.
+- A shelf is won exactly when its two words have the same length and the same weight. The winning
+  move is always a tie.
+- The shelf's slope is zero only when it's won. Otherwise it leans toward the heavier side, if there
+  is one.
+
+### Puzzles and hints
+
+- Every puzzle, in the house or on any day, has a legal solution within its allowance.
 - A daily puzzle's par is three, nothing beats it even with the rarer words, and its solution is all
   in everyday words.
-- A win earns one star, one more for par and one more if no hint is marked. Anything else earns
-  none. Pencilling, moving and undoing leave the mark of a hint alone.
-- Whichever tab's game is recorded, a shelf's hint stays marked until it's played again after a
-  later win, and then it's wiped. The first win that's recorded after a hint never earns three
-  stars, and nor does the game that took it, while that stays open. A game that's resumed has its
-  shelf's mark, even if its saved moves had to be dropped.
-- Recording a game writes down its moves, keeps the better of its stars and the shelf's, and touches
-  no shelf of another name. Recording a restart, or a game that isn't won, changes no stars.
-- Clearing leaves no shelf with a star or a saved move, and every puzzle then resumes at its start
-  with its whole allowance. It wipes a hint only if the saved game is a win that came after it. The
-  check behind the button finds something to clear exactly when there's a star or a saved move.
-- Once the marks have been written down for a clearing, just the same days are marked without their
-  stars. That the page does this first is only tested.
-- Noting a daily game along with its stars marks its shelf exactly when it's a win on its own date.
-  Every other shelf stays marked or unmarked as it was, including one whose mark comes from an older
-  save. The marked days are just the dates of the marked shelves. Finding a shelf's date from its
-  name is only tested.
-- Given the marked days as numbers, the streak is the whole run that ends today, or yesterday if
-  today isn't marked, and the best streak is the longest run. Numbering the dates is only tested.
-- A link is accepted exactly when it's a real date from 2027 to today, written as YYYY-MM-DD, and
-  then it's for that date. Any other gets the right one of the two refusals. The calendar's check of
-  a day has the same range. That the page obeys them is only tested.
-- Just a daily win has a result to copy. It holds that game's date, stars, par and places of the
-  bubble, and has a hint exactly when that cost a star. Its type has no room for a letter. Writing
-  it as three lines is only tested.
-- The slope that's worked out for the shelf is zero only when the puzzle is solved, and otherwise
-  leans toward the heavier side, if there is one.
+- The solver finds a shortest win whenever its words allow one in the moves that it's given.
+- The search for a hint comes back empty only if there's no way to win in the moves that are left.
+  What it finds is a legal win from where you are, within those moves.
+- That win makes par if par can still be made. It's a shortest one in everyday words, unless it
+  takes a rarer word to win or to make par.
 
-The proofs stop at the handlers and the browser's storage. The compiler checks that only the Hint
-handler and the making of a day's puzzle run the solver, and that only Knock them all crooked clears
-the shelves. That it waits for Clear them is only tested. So is that each handler records what it
-did, that a won game is recorded only at its winning move, and that a puzzle's own solution is shown
-after a win.
+### Stars
+
+- A win earns one star, one more for par and one more if no hint counts against it. Anything else
+  earns none.
+- Recording a game keeps its moves, and the better of its stars and the shelf's. No shelf of another
+  name is touched. Recording a restart, or a game that isn't won, changes no stars.
+- A hint counts against its shelf, whichever tab's game is recorded or reopened. Pencilling, moving
+  and undoing don't wipe it. Playing again does, but only after a win that came after the hint.
+- The first win that's recorded after a hint never earns three stars. Nor does the game that took
+  the hint, while it stays open.
+
+### Clearing
+
+- Clearing leaves no shelf with a star or a saved move, and every puzzle then opens at its start
+  with its whole allowance.
+- It wipes a hint only if the shelf's saved game is a win that came after the hint.
+- There's something to clear exactly when some shelf has a star or a saved move.
+- Clearing leaves the same days marked, provided that the marks are saved first.
+
+### Days, streaks and links
+
+- Recording a daily win marks its shelf if it's on its own date, and otherwise leaves it as it was.
+  No other shelf's mark changes. This needs both the stars and the marks to be saved: a late win
+  whose stars alone are saved passes for a win on the day.
+- The marked days are just the dates of the marked shelves. The streak is the whole run of them that
+  ends today, or yesterday if today isn't marked, and the best streak is the longest run. Finding a
+  saved shelf's date, and which date follows which, are only tested.
+- A link is accepted exactly when it's a real date from 2027 to today, written as YYYY-MM-DD, and
+  then it's for that date. Any other gets the right one of the two refusals. The calendar allows the
+  same days.
+- Only a daily win has a result to copy. It holds that game's date, stars, par and places of the
+  bubble, and no letters. It has a hint exactly when that cost a star. Writing it as three lines is
+  only tested.
+
+The compiler also checks that only Hint and the making of a day's puzzle run the solver, and that
+only Knock them all crooked runs the clearing. It's only tested that this waits for Clear them, that
+nothing else takes stars away, that a win is recorded only at its winning move, and that a puzzle's
+own solution is shown after a win.
 
 ## What's checked as it runs
 
