@@ -58,3 +58,48 @@ README.md names the first four, and I saw each happen.
 - **On a phone on its side, Clear them can appear under the finger** that pressed Knock them all
   crooked, as at 640 by 280. A double tap is ignored, but a second tap half a second later clears
   everything.
+
+## 2027-01-09, a second review, at 3741e59
+
+One new bug, which needs the browser to be killed. None was found in ordinary play. The code hasn't
+changed since the review above, so its two bugs are still open, and I didn't try them again.
+
+I drove the released page in Chromium, where that review hadn't looked:
+
+- 686 random steps in two tabs, with daily games, hints, links, new days and 24 clearings, against a
+  model written apart from the code. The calendar's stars and marks, and both streaks, agreed after
+  every step.
+- Saves made by four earlier versions of the page, whose tabs stayed open through a clearing.
+- Quitting the browser, and killing it, after a win and after a clearing.
+- Midnight on six nights when the clocks change, a leap day, and a streak that runs into 2028.
+- The result that's shown when copying is refused, keys pressed in a dialog that has lost the focus,
+  changing shelf with a hint showing, large text, high contrast and a slow processor.
+- That notes are played only with the sound on. I didn't listen to them.
+
+### Bugs
+
+**1. If the browser is killed soon after a win, the win is lost, and a streak can go with it.**
+
+- Input: win the daily shelf on March 1, 2027, and quit the browser. On March 2, win that day's
+  shelf, with ten seconds between moves. The page shows a streak of 2. Twenty seconds later, kill
+  the browser's processes with `kill -9`, to stand for a crash or a forced quit. Open the page on
+  March 3.
+- Right answer: March 2 has its stars and its mark, and both streaks are 2. "No star is ever lost
+  except by Clear them", and the only exceptions in README.md are full storage and two tabs that
+  save at once.
+- What it did: March 2 had no stars, moves or mark, the streak was 0 and the best streak 1. The page
+  said nothing, and by then it was too late to earn the mark again.
+- The house loses wins in the same way. A clearing can be lost too: with 6 stars, press Clear them
+  and kill the browser about two seconds later. All 6 are back, though "Stars that were cleared come
+  back only by a new winning move".
+- The win was lost in all six runs that killed the browser 2 to 20 seconds after it. It was kept in
+  the three that waited 40 seconds or more, and after an ordinary quit.
+
+### For the owner to decide
+
+- **Typing the space between the two words scrolls a short window.** At 960 by 480, as on a laptop
+  that's zoomed to 200%, typing "tip " on TEA POT takes the tiles off the screen until the next
+  letter.
+- **Very large text doesn't fit a phone.** At 360 pixels wide with the browser's text at 150%, only
+  11 pixels of the Sound button show, and the page can't be scrolled to the rest. Let it go can be
+  cut off at its edge too. The top bar fits at 125%.
