@@ -61,3 +61,12 @@ pub fn look_up_tally(tab: BrowserTab) -> Text {
   tab.click("Close")
   shown
 }
+
+pub fn open_shelf(tab: BrowserTab, name: Str) {
+  tab.click("Shelves")
+  tab.click(css(".choice", showing: name))
+}
+
+pub fn is_warning(tab: BrowserTab) -> Bool {
+  tab.is_visible("Your changes couldn't be saved on this device.")
+}
