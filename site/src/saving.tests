@@ -1,5 +1,6 @@
 // What's kept when a save fails.
-import test_tabs { BrowserTab, open_tab }
+import random
+import test_tabs { BrowserTab, css, open_tab }
 import ./player { clear_them, is_warning, look_up_tally, make_moves, open_shelf }
 
 with test_tabs
@@ -59,4 +60,71 @@ test "every save that fails shows the warning, once, even if it was dismissed" {
 
   tab.click("Hint")
   expect tab.count("Dismiss") == 1
+}
+
+const wins: List<(Text, Text)> = [
+  ("TEA POT", "TIP POT"),
+  ("JAM SPOON", "JAMS BOON, JAMS BODY"),
+  ("OX TAIL", "AXE AIL, AGE AIM"),
+]
+
+fn straight_shelves(tab: BrowserTab) -> Set<Text> {
+  tab.click("Shelves")
+  names = tab.texts(css(".choice:not(.crooked) b"))
+  tab.click("Close")
+  Set.of(names)
+}
+
+type Step = win | clear | fill_or_free | reload
+
+const step_odds: List<Step> = [:win, :win, :win, :clear, :fill_or_free, :fill_or_free, :reload]
+
+test "whenever the storage is full, what a tab shows without a warning is what's kept" {
+  set_time_limit(120s)
+  var rng = random.new(each(0..8))
+  tabs = [open_tab("/"), open_tab("/")]
+  var kept = Set<Text>(), is_full = false
+  var shown = [kept, kept]
+  for _ in 0..24 {
+    (which, step) = (rng.below(2), step_odds[rng.below(step_odds.size)])
+    tab = tabs[which]
+    if is_warning(tab) { tab.click("Dismiss") }
+    match step {
+      :win => {
+        (name, moves) = wins[rng.below(wins.size)]
+        open_shelf(tab, name)
+        if tab.is_visible("Play again") { tab.click("Play again") }
+        if is_warning(tab) { tab.click("Dismiss") }
+        make_moves(tab, moves)
+        shown[which].add(name)
+      }
+      :clear => {
+        if shown[which].is_empty() { continue }
+        clear_them(tab)
+        shown[which] = Set()
+      }
+      :fill_or_free => {
+        is_full = not is_full
+        tab.set_storage_full(is_full)
+      }
+      :reload => {
+        tab.reload()
+        shown[which] = kept
+      }
+    }
+
+    if step is :win | :clear {
+      if not is_full {
+        kept = shown[which]
+        shown = [kept, kept]
+        expect not is_warning(tab)
+      } else if shown[which] != kept {
+        expect is_warning(tab)
+      }
+    }
+
+    for at, each_tab in tabs { expect straight_shelves(each_tab) == shown[at] }
+  }
+
+  expect straight_shelves(open_tab("/")) == kept
 }
