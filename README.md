@@ -104,6 +104,15 @@ Dates are the player's own.
 - With a link to any other day, or to no real date, the page opens as usual and says why, until a
   shelf is opened.
 
+### Saving
+
+- Every save that fails shows a warning, even if the last one was dismissed. The warning goes when
+  a later save works.
+- Once there's room, whatever a tab does next is saved as usual, on top of what other tabs have saved.
+- What was done while the storage was full is saved along with that tab's next move, hint or change
+  of shelf. **It may be lost if another tab saves first,** and it's lost if the tab is closed or
+  reloaded first. That goes for a clearing too.
+
 ## What's proved
 
 These hold for every input, whenever the call returns. They take the word list and each letter's

@@ -75,6 +75,12 @@ fn straight_shelves(tab: BrowserTab) -> Set<Text> {
   Set.of(names)
 }
 
+fn dismiss_any_warning(tab: BrowserTab) {
+  if is_warning(tab) {
+    tab.click(css(".toast[data-kind=error] [aria-label=Dismiss]"))
+  }
+}
+
 type Step = win | clear | fill_or_free | reload
 
 const step_odds: List<Step> = [:win, :win, :win, :clear, :fill_or_free, :fill_or_free, :reload]
@@ -88,13 +94,13 @@ test "whenever the storage is full, what a tab shows without a warning is what's
   for _ in 0..24 {
     (which, step) = (rng.below(2), step_odds[rng.below(step_odds.size)])
     tab = tabs[which]
-    if is_warning(tab) { tab.click("Dismiss") }
+    dismiss_any_warning(tab)
     match step {
       :win => {
         (name, moves) = wins[rng.below(wins.size)]
         open_shelf(tab, name)
         if tab.is_visible("Play again") { tab.click("Play again") }
-        if is_warning(tab) { tab.click("Dismiss") }
+        dismiss_any_warning(tab)
         make_moves(tab, moves)
         shown[which].add(name)
       }

@@ -1,27 +1,21 @@
 // What the player is doing now, and everything that they can do about it.
 import browser
 import router
-import storage
 import ./game { Game }
 import ./hint { way_to_win }
 import ./letters { Letter, changed_places }
 import ./level { Level, Refusal }
 import ./link { Link, read_link }
-import ./marks { Marks, marked_days }
+import ./marks { marked_days }
 import ./places { Place, bookmark_for, bookmarked_place, shelf_at }
-import ./progress { Deed, Progress }
+import ./progress { Deed }
+import ./saving
 import ./sound
 import ./wall_clock
 import ./wording
 
-live saved = storage.slot("progress", Progress())
-pub live progress = @saved.value
-
-// The marks are saved apart, and only by a daily win or a clearing. So they outlast two tabs that
-// save a move at once, and a tab that still has an older page, which would drop any field that it
-// didn't know.
-live saved_marks = storage.slot("marks", Marks())
-pub live marked = marked_days(@saved_marks.value, @progress)
+pub live progress = saving.latest.progress
+pub live marked = marked_days(saving.latest.marks, @progress)
 
 // The link that the page was opened by. It stays in the address, for a reload to find.
 pub var followed_link: Link? = router.query("day").map(text => read_link(text, wall_clock.today))
@@ -160,22 +154,16 @@ pub fn open(destination: Place) {
   if @linked_place != destination { forget_link() }
   @place = destination
   (puzzle, bookmark) = (@shelf.puzzle, bookmark_for(@place))
-  catch_up_marks()
-  @game = @saved.change(it => {
-    it.bookmark = bookmark
-    it.resume(puzzle)
+  @game = saving.change(it => {
+    it.progress.bookmark = bookmark
+    it.progress.resume(puzzle)
   })
 
   begin()
 }
 
-// The marks are saved first, since some may rest on the stars. If there's no room for them yet, the
-// clearing makes some, and opening the shelf catches them up.
 pub fn clear_shelves() {
-  @saved.read_again()
-  newest = @progress
-  @saved_marks.change(it => it.preserve(newest))
-  @saved.change(it => it.clear())
+  saving.change(it => it.clear())
   open(:house(0))
 }
 
@@ -199,20 +187,8 @@ fn start_turn() {
 fn save(deed: Deed) {
   wall_clock.update()
   (latest, bookmark, today) = (@game, bookmark_for(@place), wall_clock.today)
-  catch_up_marks()
-  (had_stars, noted) = @saved.change(it => {
-    it.bookmark = bookmark
-    stars = it.stars(latest.puzzle.name())
-    (stars > 0, it.note(latest, deed))
+  @game = saving.change(it => {
+    it.progress.bookmark = bookmark
+    it.note(latest, deed, today)
   })
-
-  if noted.day_won() is not none { @saved_marks.change(it => it.note(noted, had_stars, today)) }
-  @game = noted
-}
-
-// If the storage was full at a win, its stars mustn't be saved later without its mark.
-fn catch_up_marks() {
-  if @saved_marks.has_failed {
-    @saved_marks.change(_ => {})
-  }
 }

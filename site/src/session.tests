@@ -1,7 +1,9 @@
 // Each tab has a game of its own, but they share a shelf's stars and the mark of its hint.
 import random
 import test_tabs { BrowserTab, css, open_blank_tab, open_tab }
-import ./player { clear_them, knock_button, look_up_tally, make_move, make_moves, ticket }
+import ./player {
+  clear_them, is_warning, knock_button, look_up_tally, make_move, make_moves, ticket,
+}
 
 with test_tabs
 
@@ -158,7 +160,7 @@ test "a tab that slept through a clearing doesn't bring the stars back" {
   expect look_up_tally(sleeper) == no_stars
 }
 
-test "a tab whose save failed keeps its own stars until a reload, and can't undo a clearing" {
+test "a tab whose save failed follows a clearing, and can't undo it" {
   (clearer, stuck) = (open_tab("/"), open_tab("/"))
   make_move(stuck, "tip")
   stuck.click("Next shelf")
@@ -166,11 +168,25 @@ test "a tab whose save failed keeps its own stars until a reload, and can't undo
   make_moves(stuck, "JAMS BOON, JAMS BODY")
   stuck.set_storage_full(false)
   clear_them(clearer)
+  expect is_warning(stuck) and look_up_tally(stuck) == no_stars
   stuck.click(each("Play again", "Next shelf"))
-  expect look_up_tally(stuck) == "2 of 24 shelves straight, 6 of 72 stars"
-  expect stuck.is_visible("Your changes couldn't be saved on this device.")
+  expect not is_warning(stuck) and look_up_tally(stuck) == no_stars
   stuck.reload()
   for tab in [clearer, stuck] { expect look_up_tally(tab) == no_stars }
+}
+
+test "a tab that failed to save, and then slept through a clearing, can't undo it" {
+  (clearer, sleeper) = (open_tab("/"), open_tab("/", browser: "sleeper"))
+  for tab in [clearer, sleeper] { make_move(tab, "tip") }
+  sleeper.click("Next shelf")
+  sleeper.set_storage_full(true)
+  make_moves(sleeper, "JAMS BOON, JAMS BODY")
+  sleeper.set_storage_full(false)
+  clear_them(clearer)
+  sleeper.store(:local, "progress", clearer.stored(:local, "progress"), is_heard: false)
+  sleeper.click(each("Play again", "Next shelf"))
+  sleeper.reload()
+  expect look_up_tally(sleeper) == no_stars
 }
 
 test "what another tab wins while the question is open is cleared too" {

@@ -3,15 +3,19 @@ import browser
 import storage
 import ./letters { Letter, weight_of }
 import ./level { Drift }
+import ./warning
 
 // The page is silent until it's asked not to be.
-live setting = storage.slot("sound", false)
+live setting = storage.slot("sound", false, shows_notice: false)
 pub live is_on = @setting.value
 
 // A browser allows sound only after a click or a key press, so this is made for the first note.
 var audio: AudioContext? = none
 
-pub fn toggle() { @setting.set(not @is_on) }
+pub fn toggle() {
+  @setting.set(not @is_on)
+  if @setting.has_failed { warning.show() }
+}
 
 // A heavier tile lands with a deeper knock.
 pub fn knock(letter: Letter) {

@@ -1,0 +1,36 @@
+// All that's saved of the player's games.
+import time { Date }
+import ./game { Game }
+import ./marks { Marks }
+import ./progress { Deed, Progress }
+
+pub data Saves { marks: Marks = Marks(), progress: Progress = Progress() }
+
+// Records a deed, and returns the game to go on with.
+pub fn Saves.note(edit self, game: Game, deed: Deed, today: Date) -> Game {
+  had_stars = @progress.stars(game.puzzle.name()) > 0
+  noted = @progress.note(game, deed)
+  @marks.note(noted, had_stars, today)
+  noted
+}
+
+pub fn Saves.clear(edit self) {
+  @marks.preserve(@progress)
+  @progress.clear()
+}
+
+// Takes in what other tabs have saved, which has changed the storage from `before` to `now`. What
+// this tab couldn't save gives way to it, since it may hold stars that have been cleared.
+pub fn Saves.catch_up(edit self, before: Saves, now: Saves) {
+  claim if now == before { identical(self, old self) }
+  claim if now.progress != before.progress { identical(@progress, now.progress) }
+
+  // Stars that aren't saved yet are never parted from the marks that go with them.
+  claim identical(@progress, now.progress) or identical(self, old self)
+
+  if now.marks != before.marks {
+    self = now
+  } else if now.progress != before.progress {
+    @progress = now.progress
+  }
+}
