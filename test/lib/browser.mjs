@@ -80,14 +80,20 @@ export class Browser {
     await once(this.#child, "exit");
   }
 
-  // `before` is a script to run ahead of the page's own.
-  async open(address = "/", { before = "" } = {}) {
-    const { targetId } = await this.send("Target.createTarget", { url: "about:blank" });
+  // Takes some steps in a tab that has an empty storage of its own.
+  async inPrivate(address, steps) {
+    const context = await this.send("Target.createBrowserContext");
+    await steps(await this.open(address, context));
+    await this.send("Target.disposeBrowserContext", context);
+  }
+
+  async open(address = "/", context = {}) {
+    const { targetId } = await this.send("Target.createTarget", { url: "about:blank", ...context });
     const { sessionId } = await this.send("Target.attachToTarget", { targetId, flatten: true });
     const tab = new Tab((method, params) => this.send(method, params, sessionId));
     const clock = `{ const now = Date.now; Date.now = () => now() + ${this.clockShift}; }`;
     await tab.send("Page.enable");
-    await tab.send("Page.addScriptToEvaluateOnNewDocument", { source: clock + before });
+    await tab.send("Page.addScriptToEvaluateOnNewDocument", { source: clock });
     await tab.send("Emulation.setFocusEmulationEnabled", { enabled: true });
     await tab.send("Emulation.setEmulatedMedia", {
       features: [{ name: "prefers-reduced-motion", value: "reduce" }],
@@ -165,6 +171,10 @@ class Tab {
 
   texts(selector) {
     return this.run(it => [...document.querySelectorAll(it)].map(e => e.textContent), selector);
+  }
+
+  async isWarning() {
+    return (await this.texts("body"))[0].includes("Your changes couldn't be saved on this device.");
   }
 
   // Fills the storage but for this many characters.
