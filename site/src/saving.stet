@@ -46,19 +46,37 @@ fn catch_up() {
   @stored = now
 }
 
+// Stars that the saved marks know nothing of pass for a win on the day, so the marks go first.
 fn write() {
-  write_progress()
-  write_marks()
+  claim before write_progress(progress) {
+    last write_marks() returned true or not progress.has_any_star()
+  }
+
+  progress = @latest.progress
+  if write_marks() {
+    _ = write_progress(progress)
+  } else if not progress.has_any_star() {
+    // A clearing may make room for its marks. If it doesn't, it's taken back, since some of them
+    // may rest on the stars.
+    (old_text, old_progress) = (Storage.get(:local, progress_key), @stored.progress)
+    if write_progress(progress) and not write_marks() {
+      if Storage.set(:local, progress_key, old_text) { @stored.progress = old_progress }
+    }
+  }
 }
 
-fn write_marks() {
-  if @latest.marks == @stored.marks { return }
+fn write_marks() -> Bool {
+  if @latest.marks == @stored.marks { return true }
   @marks_slot.set(@latest.marks)
-  if not @marks_slot.has_failed { @stored.marks = @latest.marks }
+  if @marks_slot.has_failed { return false }
+  @stored.marks = @latest.marks
+  true
 }
 
-fn write_progress() {
-  if @latest.progress == @stored.progress { return }
-  @progress_slot.set(@latest.progress)
-  if not @progress_slot.has_failed { @stored.progress = @latest.progress }
+fn write_progress(progress: Progress) -> Bool {
+  if progress == @stored.progress { return true }
+  @progress_slot.set(progress)
+  if @progress_slot.has_failed { return false }
+  @stored.progress = progress
+  true
 }
