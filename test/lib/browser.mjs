@@ -186,6 +186,13 @@ class Tab {
     }, room);
   }
 
+  async lookUpTally() {
+    await this.click("Shelves");
+    const [tally] = await this.texts(".tally");
+    await this.click("Close");
+    return tally;
+  }
+
   // What the calendar says of a day in this month or the last, and then both streaks.
   async lookUpDay(day) {
     await this.click("Calendar");
