@@ -44,5 +44,39 @@ async function keepsClearing() {
   await browser.quit();
 }
 
+// Each kind of thing that's saved has a turn at being the last before a kill.
+const deeds = {
+  "a move": tab => tab.play("TO SPOT, JOT POT"),
+  "Undo": tab => tab.click("Undo"),
+  "Restart": tab => tab.click("Restart"),
+  "a hint": tab => tab.click("Hint"),
+  "a win with that hint": async tab => {
+    await tab.play("TIP POT");
+    assert.equal((await tab.texts(".award .earned")).length, 2);
+  },
+  "opening a shelf": tab => tab.click("Daily shelf"),
+  "a daily win": tab => tab.play("BUG MOTTO, BUGS ONTO, OURS ONTO"),
+  "a clearing": async tab => {
+    for (const button of ["Shelves", "Knock them all crooked", "Clear them"]) await tab.click(button);
+  },
+};
+
+async function look(tab) {
+  return [await tab.texts(".ticket"), await tab.lookUpTally(), await tab.lookUpDay("2027-03-01")];
+}
+
+async function keepsEveryDeed() {
+  const browser = new Browser().start();
+  let tab = await browser.open();
+  for (const [name, deed] of Object.entries(deeds)) {
+    await deed(tab);
+    const before = await look(tab);
+    tab = await killAndOpen(browser);
+    assert.deepEqual(await look(tab), before, `a kill lost ${name}`);
+  }
+  await browser.quit();
+}
+
+await keepsEveryDeed();
 await keepsStreak();
 await keepsClearing();
