@@ -112,6 +112,16 @@ Dates are the player's own.
 - What was done while the storage was full is saved along with that tab's next move, hint or change
   of shelf. **It may be lost if another tab saves first,** and it's lost if the tab is closed or
   reloaded first. That goes for a clearing too.
+- Whatever fails to be saved, a late win never marks its day, and no day loses a saved mark. Stars
+  are saved only once their marks are, so a win on the day may keep its mark and lose its stars, but
+  never the other way round.
+- If the browser is killed, the stars, marks, moves, hints and clearings **from two seconds or more
+  before** are there when the page next opens, unless the disk took longer than that to write them.
+  The sound setting, and what a tab with an older page did, can still lose their last minute.
+- What a kill took comes back from a backup a moment after the page opens, and the shelf on the
+  screen follows. Anything done in that moment is replaced, with the warning. The warning also shows
+  if the browser refuses to keep the backup.
+- If two tabs save within a few milliseconds of each other, one save may be lost with no warning.
 
 ## What's proved
 

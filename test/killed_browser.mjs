@@ -77,6 +77,55 @@ async function keepsEveryDeed() {
   await browser.quit();
 }
 
+// Holds back the reading of any file until `window.finishReading` is called.
+function slowDisk() {
+  const finished = new Promise(resolve => { window.finishReading = resolve; });
+  for (const name of ["text", "arrayBuffer"]) {
+    const read = Blob.prototype[name];
+    Blob.prototype[name] = function () { return finished.then(() => read.call(this)); };
+  }
+}
+
+// Three tabs open at once on a storage that has lost a move. Two are slow to find that out, and one
+// of those is used meanwhile.
+async function restoresEveryTab() {
+  const browser = new Browser().start();
+  const first = await browser.open();
+  await first.play("TO SPOT");
+  await sleep(2000);
+  await first.run(() => localStorage.clear());
+  await sleep(500);
+  const [hasty, slow] = await Promise.all([0, 1].map(() => browser.open("/", { setUp: slowDisk })));
+  await hasty.click("Daily shelf");
+  const hasTwoLevels = () => document.querySelectorAll(".ticket .words").length === 2;
+  const quick = await browser.open();
+  await quick.waitFor(hasTwoLevels);
+  await quick.play("JOT POT");
+  await sleep(500);
+  for (const tab of [hasty, slow]) {
+    await tab.run(() => window.finishReading());
+    await tab.waitFor(() => document.querySelector(".ticket").textContent.includes("JOT POT"));
+    assert.equal(await tab.isWarning(), tab === hasty);
+  }
+  await browser.quit();
+}
+
+async function warnsWithoutBackup() {
+  const browser = new Browser().start();
+  const setUp = () => { indexedDB.open = () => { throw new DOMException("", "SecurityError"); }; };
+  const tab = await browser.open("/", { setUp });
+  await sleep(500);
+  assert(!await tab.isWarning());
+  await tab.play("TIP POT");
+  await tab.waitFor(() => !!document.querySelector(".toast"));
+  assert(await tab.isWarning());
+  await tab.visit("/");
+  assert.equal(await tab.lookUpTally(), "1 of 24 shelves straight, 3 of 72 stars");
+  await browser.quit();
+}
+
 await keepsEveryDeed();
 await keepsStreak();
 await keepsClearing();
+await restoresEveryTab();
+await warnsWithoutBackup();

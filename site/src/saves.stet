@@ -1,4 +1,5 @@
 // All that's saved of the player's games.
+import json { Json }
 import time { Date }
 import ./days { day_named }
 import ./game { Game }
@@ -6,6 +7,7 @@ import ./marks { Marks, is_marked }
 import ./progress { Deed, Progress }
 
 pub data Saves { marks: Marks = Marks(), progress: Progress = Progress() }
+pub Saves is Json
 
 // Records a deed, and returns the game to go on with.
 pub fn Saves.note(edit self, game: Game, deed: Deed, today: Date) -> Game {

@@ -1,6 +1,7 @@
 // Keeps the player's games in the browser's storage, which every tab shares.
 import json
 import storage
+import ./backup { Backup, read_backup, stored_number, write_backup }
 import ./marks { Marks }
 import ./progress { Progress }
 import ./saves { Saves }
@@ -24,13 +25,60 @@ var stored = read()
 // The same, with whatever this tab hasn't been able to save yet.
 pub var latest = @stored
 
+// The backup as this tab last read or wrote it, once it has been read.
+var last_backup: Backup? = none
+var number_at_opening = stored_number()
+var has_changed = false
+
+// The page opened on what a kill had left, and `latest` has since been put right.
+pub var is_restored = false
+
 // The change sees what's newest, even if this tab has been asleep.
 pub fn change<R: Owned>(make_change: fn(edit Saves) -> R) -> R {
   catch_up()
   outcome = make_change(edit @latest)
   write()
   if @latest == @stored { warning.show.stop() } else { warning.show() }
+  @has_changed = true
+  back_up()
   outcome
+}
+
+task back_up_on_opening { back_up() }
+
+// The backup is never written until it has been read, since it may have what a kill took.
+action back_up() {
+  restart if running
+
+  if @last_backup is none and await read_backup() is some(found) {
+    @last_backup = found
+    catch_up()
+    if found.number > @number_at_opening { restore(found) }
+  }
+
+  if not await update_backup() and @has_changed { warning.show() }
+}
+
+// Another tab may have restored it already. Either way, it replaces anything that was done here in
+// the moment that it took to read.
+fn restore(backup: Backup) {
+  if backup.number > stored_number() {
+    @latest = backup.saves
+    write()
+  }
+
+  if @has_changed or @latest != @stored { warning.show() }
+  @is_restored = true
+}
+
+fn update_backup() -> Bool {
+  last = @last_backup else return false
+  if @latest != @stored { return false }
+  if last.number == stored_number() and last.saves == @stored { return true }
+  next = Backup { number: max(last.number, stored_number()) + 1, saves: @stored }
+  if not await write_backup(next) { return false }
+  @last_backup = next
+  true
 }
 
 fn read() -> Saves {

@@ -41,6 +41,13 @@ pub var suggestion: Level? = none
 pub live marked_tiles =
   @suggestion.map(next => changed_places(@game.level().letters, next.letters)) else []
 
+task reopen_after_kill {
+  await until saving.is_restored
+  @place = @linked_place else bookmarked_place(@progress)
+  @game = @progress.resume(@shelf.puzzle)
+  begin()
+}
+
 pub fn select(at: Int) {
   @cursor = at
   Window.focus("tile-{at}")

@@ -83,17 +83,18 @@ export class Browser {
   // Takes some steps in a tab that has an empty storage of its own.
   async inPrivate(address, steps) {
     const context = await this.send("Target.createBrowserContext");
-    await steps(await this.open(address, context));
+    await steps(await this.open(address, { context }));
     await this.send("Target.disposeBrowserContext", context);
   }
 
-  async open(address = "/", context = {}) {
+  // `setUp` is a function to run in the tab, ahead of the page's own script.
+  async open(address = "/", { context = {}, setUp = () => {} } = {}) {
     const { targetId } = await this.send("Target.createTarget", { url: "about:blank", ...context });
     const { sessionId } = await this.send("Target.attachToTarget", { targetId, flatten: true });
     const tab = new Tab((method, params) => this.send(method, params, sessionId));
     const clock = `{ const now = Date.now; Date.now = () => now() + ${this.clockShift}; }`;
     await tab.send("Page.enable");
-    await tab.send("Page.addScriptToEvaluateOnNewDocument", { source: clock });
+    await tab.send("Page.addScriptToEvaluateOnNewDocument", { source: `${clock} (${setUp})()` });
     await tab.send("Emulation.setFocusEmulationEnabled", { enabled: true });
     await tab.send("Emulation.setEmulatedMedia", {
       features: [{ name: "prefers-reduced-motion", value: "reduce" }],
