@@ -179,3 +179,27 @@ test "the shelves can be cleared from the keyboard, on a small phone" {
   for key in ["tab", "enter"] { tab.press(key) }
   expect ticket(tab) == ["TEA POT"] and tab.is_focused(css("#tile-0"))
 }
+
+fn expect_no_stray_tap(tab: BrowserTab, width: Int, height: Int) {
+  tab.resize(width, height)
+  tab.scroll_by(css("dialog"), 0.0, 5000.0)
+  pressed = tab.bounding_box(knock_button)
+  expect pressed.y >= 0.0 and pressed.y + pressed.height <= F64(height)
+  tab.tap(knock_button)
+  expect not pressed.overlaps(tab.bounding_box("Clear them"))
+  tab.press("escape")
+}
+
+fn open_shelves_with_a_star() -> BrowserTab {
+  tab = open_tab("/")
+  tab.set_reduced_motion(true)
+  make_moves(tab, "TIP POT")
+  tab.click("Shelves")
+  tab
+}
+
+test "Clear them doesn't appear under the finger on a phone on its side" {
+  tab = open_shelves_with_a_star()
+  (width, height) = each((640, 280), (640, 320), (740, 300), (844, 340), (360, 700), (1280, 800))
+  expect_no_stray_tap(tab, width, height)
+}
