@@ -203,3 +203,11 @@ test "Clear them doesn't appear under the finger on a phone on its side" {
   (width, height) = each((640, 280), (640, 320), (740, 300), (844, 340), (360, 700), (1280, 800))
   expect_no_stray_tap(tab, width, height)
 }
+
+test "Clear them is clear of Knock them all crooked in a window of any shape" {
+  set_time_limit(120s)
+  tab = open_shelves_with_a_star()
+  for width in [320, 400, 480, 570, 700, 920, 1400] {
+    for height in [200, 250, 300, 400, 600, 1000] { expect_no_stray_tap(tab, width, height) }
+  }
+}
