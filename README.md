@@ -74,7 +74,8 @@ Where the brief was open, the page decides like this.
 ### Knocking them all crooked
 
 - **Knock them all crooked** is at the foot of Shelves, and is disabled while no shelf or day has a
-  star or a saved move. It asks first. **Keep them**, or Escape, changes nothing.
+  star or a saved move. It asks first. **Keep them**, or Escape, changes nothing. **Clear
+  them** never appears where that button was, so a second tap can't answer.
 - **Clear them** takes the stars and the saved moves off every shelf and day, and opens TEA POT.
   Straight afterwards, each one opens at its start with its whole allowance.
 - No star is ever lost except by Clear them. Stars that were cleared come back only by a new winning

@@ -14,6 +14,9 @@
 h1, h2, h3 { font-family: var(--font-heading); font-weight: 700 }
 button { align-items: center }
 
+/* Clear them stays in the right half of the window. rooms.css says why. */
+.confirm-buttons { display: grid; grid-template-columns: repeat(2, minmax(0, 1fr)) }
+
 /* Tiles and keys take their colors from what they're made of. */
 .cork { --face: #fbf1d9; --edge: #c9b283; --lettering: #2b2118 }
 .pine { --face: #efc58a; --edge: #b98a48; --lettering: #2b2118 }

@@ -37,6 +37,11 @@ b {
 .crooked b { rotate: 4deg }
 .crooked:nth-child(odd) b { rotate: -5deg }
 
+/* The button that asks keeps to the left half of the window, and Clear them to the right half, so
+   a second tap can't answer the question, however short the window is. */
+footer { justify-content: start }
+footer button { max-width: calc(50% - 8px); height: auto; padding-block: 4px; white-space: normal }
+
 @media (width < 58rem) {
   .room { grid-template-columns: repeat(3, 1fr) }
 }
