@@ -68,6 +68,9 @@ Where the brief was open, the page decides like this.
 - A hint belongs to its shelf, so it counts in every tab, and playing again wipes it in every tab.
   The win has to come after the hint: an older one that's still showing in another tab won't do.
   A tab that's still playing the game that took the hint marks the shelf again as it goes on.
+- At 360 pixels wide, with the browser's text at up to 200%, every button is whole and nothing scrolls
+  sideways. Rows of buttons wrap, and the letter keys, top bar and calendar stop growing when they fill
+  the width.
 - While the player has no star, the welcome note shows on TEA POT and on any daily shelf. On a day's
   it's above the shelf, at any width, so that it covers nothing.
 

@@ -16,6 +16,16 @@ button { align-items: center }
 
 /* Clear them stays in the right half of the window. rooms.css says why. */
 .confirm-buttons { display: grid; grid-template-columns: repeat(2, minmax(0, 1fr)) }
+.confirm-buttons button { height: auto; padding: 4px; white-space: normal }
+
+/* A phone has no width to spare, so its side margins are in pixels, which don't grow with the text.
+   What has to share a row is also capped in vw. */
+@media (width < 36rem) {
+  dialog { padding: 24px }
+  dialog.confirm { max-width: calc(100% - 32px) }
+  .toast { flex-wrap: wrap; justify-content: end }
+  .toast > span { flex: 1 1 9rem }
+}
 
 /* Tiles and keys take their colors from what they're made of. */
 .cork { --face: #fbf1d9; --edge: #c9b283; --lettering: #2b2118 }

@@ -6,9 +6,9 @@ import { Browser } from "./lib/browser.mjs";
 // Runs in the page, and says what's wrong with the top dialog, or else with the page itself.
 function findFaults() {
   const page = document.documentElement, dialog = [...document.querySelectorAll("dialog")].at(-1);
-  const faults = [page, dialog]
+  const faults = [page, dialog, document.querySelector(".toasts")]
     .filter(it => it && it.scrollWidth > it.clientWidth)
-    .map(it => `the ${it.localName} scrolls sideways`);
+    .map(it => `${it.className || "the page"} scrolls sideways`);
 
   for (const button of (dialog ?? page).querySelectorAll("button, [role=button]")) {
     const name = button.ariaLabel ?? button.textContent;
@@ -77,16 +77,21 @@ const screens = {
 
 const browser = new Browser().start("2027-03-01");
 const faults = [];
+
+// A touch screen has bigger buttons, and a narrow window loses some width to its scroll bar.
+const tour = (percent, isTouch) => browser.inPrivate("/", async tab => {
+  await tab.resize(360, 700, { isTouch });
+  await tab.setTextSize(percent);
+  for (const [name, reach] of Object.entries(screens)) {
+    await reach(tab);
+    await tab.drawn();
+    const where = `${percent}%${isTouch ? " by touch" : ""}, ${name}`;
+    for (const fault of await tab.run(findFaults)) faults.push(`${where}: ${fault}`);
+  }
+});
+
 for (const percent of [100, 125, 150, 175, 200]) {
-  await browser.inPrivate("/", async tab => {
-    await tab.resize(360, 700);
-    await tab.setTextSize(percent);
-    for (const [name, reach] of Object.entries(screens)) {
-      await reach(tab);
-      await tab.drawn();
-      for (const fault of await tab.run(findFaults)) faults.push(`${percent}%, ${name}: ${fault}`);
-    }
-  });
+  for (const isTouch of [true, false]) await tour(percent, isTouch);
 }
 
 await browser.quit();

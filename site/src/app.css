@@ -42,5 +42,5 @@ main { display: flex; flex: 1; flex-direction: column }
 
 @media (width < 36rem) {
   .wall { min-height: 62vw }
-  .worktop { padding-inline: 0.5rem }
+  .worktop { padding-inline: 8px }
 }

@@ -104,13 +104,15 @@ p { margin: 0 }
 @media (width < 36rem) {
   .bench { min-height: 17.5rem }
   .notice { min-height: 2.3rem; font-size: 0.9rem }
-  .preview { gap: 0.4rem; padding: 0.5rem 0.6rem }
+  .preview { flex-wrap: wrap; gap: 0.4rem; padding: 0.5rem 0.6rem }
+  .preview > div { flex: 99 1 11rem }
   .forecast { font-size: 0.75rem }
   .pieces { gap: 0.35rem }
   .piece { font-size: min(1.05rem, 4vw) }
-  .release { padding-inline: 0.45rem; font-size: 0.9rem }
-  .keys { gap: 0.25rem }
+  .release { flex-grow: 1; padding-inline: 0.45rem; font-size: 0.9rem }
+  .keys { gap: 4px }
   .key { flex-direction: column; gap: 0; align-items: center; height: 2.9rem; line-height: 1.1 }
-  .key:not(.put-back) { width: calc((100% - 9 * 0.25rem) / 10) }
-  .key b { font-size: 1.15rem }
+  .key:not(.put-back) { width: calc((100% - 9 * 4px) / 10) }
+  .key b { font-size: min(1.15rem, 6vw) }
+  .key small { font-size: min(0.8rem, 4.5vw) }
 }

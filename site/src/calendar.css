@@ -6,7 +6,7 @@
   background: var(--wallpaper), var(--wall);
 }
 
-.hanger { display: block; width: 12.5rem; margin-inline: auto }
+.hanger { display: block; width: min(12.5rem, 100%); margin-inline: auto }
 .hanger path { fill: none; stroke: #7d6142; stroke-width: 2 }
 .hanger circle { fill: #59616d; stroke: #39404b; stroke-width: 1.5 }
 
@@ -96,9 +96,13 @@ small { color: #4d4032; font-size: 0.7rem; line-height: 0.95; text-align: center
 }
 
 @media (width < 36rem) {
-  .backdrop { margin-inline: -0.75rem; padding: 0.4rem 0.35rem 0.6rem }
-  .month { gap: 0; padding-inline: 0.15rem }
-  .day { font-size: 0.58rem }
-  .day .bubble { top: 0; right: 0; scale: 0.85 }
-  b { font-size: 0.9rem }
+  .backdrop { margin-inline: -12px; padding: 0.4rem 5px 0.6rem }
+  .batten { padding-inline: 6px }
+  h3 { font-size: min(1.2rem, 6.5vw); text-align: center }
+  .month { gap: 0; padding-inline: 2px }
+  .weekday { font-size: min(0.75rem, 4.5vw) }
+  .day { height: min(3.6rem, 20vw); font-size: min(0.58rem, 3vw) }
+  .day .bubble { top: 0; right: 0; width: 12px; height: 12px; scale: 0.85 }
+  b { font-size: min(0.9rem, 5.5vw) }
+  small { font-size: min(0.7rem, 4vw) }
 }

@@ -21,8 +21,11 @@ p { margin: 0 }
 .row { justify-content: center; margin-top: 0.2rem }
 button, .copy { height: 2.6rem; padding-inline: 1.2rem; font-size: 1rem }
 
-/* A daily win has three buttons, which have to share one row. */
 @media (width < 36rem) {
+  .ending { padding-inline: 16px }
+  .row > :global(button) { max-width: 100%; height: auto; min-height: 2.6rem; white-space: normal }
+
+  /* A daily win has three buttons, which share one row unless the text is enlarged. */
   .ending:has(.copy) { padding-inline: 0.4rem }
   .row:has(.copy) { gap: 0.3rem }
   .row:has(.copy) > :global(button) { padding-inline: 0.55rem; font-size: 0.9rem }

@@ -33,7 +33,7 @@ h3 { margin: 0 0 0.5rem; font-size: 1.05rem }
   text-align: center;
 }
 
-.tiles b { font-family: var(--font-heading); font-size: 1.05rem }
+.tiles b { font-family: var(--font-heading); font-size: min(1.05rem, 6vw) }
 .tiles small { color: inherit; font-size: 0.7rem }
 .tiles .changed { outline: 2.5px solid #1457d6 }
 .tiles .bubble { aspect-ratio: 1; border: 2px solid #6f9a1c; border-radius: 50%; background: white }

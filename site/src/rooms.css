@@ -40,12 +40,14 @@ b {
 /* The button that asks keeps to the left half of the window, and Clear them to the right half, so
    a second tap can't answer the question, however short the window is. */
 footer { justify-content: start }
-footer button { max-width: calc(50% - 8px); height: auto; padding-block: 4px; white-space: normal }
+footer button { max-width: calc(50% - 8px); height: auto; padding: 4px 12px; white-space: normal }
 
 @media (width < 58rem) {
   .room { grid-template-columns: repeat(3, 1fr) }
 }
 
 @media (width < 36rem) {
-  .room { grid-template-columns: repeat(2, 1fr) }
+  .room { grid-template-columns: repeat(auto-fit, minmax(max(6.9rem, 40%), 1fr)) }
+  .choice { padding-inline: 0.15rem }
+  b { white-space: normal }
 }

@@ -16,7 +16,7 @@ button:hover:enabled { background: #6b5037 }
 button:disabled { opacity: 0.4 }
 
 .weights { display: grid; grid-template-columns: 1fr; gap: 0.35rem; margin: 0 }
-.weights div { display: flex; align-items: center; justify-content: space-between }
+.weights div { display: flex; flex-wrap: wrap; align-items: center; justify-content: space-between }
 dt { display: flex; gap: 0.5rem; align-items: center; color: inherit; font-size: 0.875rem }
 dd { margin: 0; font-family: var(--font-heading); font-weight: 700; letter-spacing: 0.2em }
 
@@ -32,6 +32,7 @@ dt b {
 
 /* The keys show the weights too, so a small screen does without the table. */
 @media (width < 64rem) {
-  button { flex-direction: row; gap: 0.4rem; height: 2.6rem }
+  .buttons { flex-wrap: wrap }
+  button { flex-basis: 5.5rem; flex-direction: row; gap: 0.4rem; height: 2.6rem }
   .tools .weights { display: none }
 }

@@ -134,9 +134,10 @@ class Tab {
     await this.waitFor(() => !window.isLeft && !!document.querySelector("#tile-0"));
   }
 
-  resize(width, height) {
-    const size = { width, height, deviceScaleFactor: 1, mobile: false };
-    return this.send("Emulation.setDeviceMetricsOverride", size);
+  async resize(width, height, { isTouch = false } = {}) {
+    const size = { width, height, deviceScaleFactor: 1, mobile: isTouch };
+    await this.send("Emulation.setDeviceMetricsOverride", size);
+    await this.send("Emulation.setTouchEmulationEnabled", { enabled: isTouch });
   }
 
   // This is the browser's own setting, so rems in media queries follow it too.
