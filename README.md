@@ -17,20 +17,13 @@ fills them in. **How to play** has a worked example and the keys.
 **Calendar** has every day's shelf so far. In it the arrows move between days, Home and End go to
 the ends of the week, and Page Up and Page Down turn the month.
 
-    stet run --watch    # serves the page at http://127.0.0.1:8080
-    stet prove          # proves the claims
-    stet test           # runs the tests, some of them in Chromium
-    stet release        # writes the site to site/dist
+    stet run --watch     # serves the page at http://127.0.0.1:8080
+    stet prove           # proves the claims
+    stet test --scripts  # runs the tests, some of them in Chromium
+    stet release         # writes the site to site/dist
 
 It's written in Stet, whose pages are experimental and have been tried mostly in Chromium. This one
 has been tried only there. It needs Node 22.15 or later to build.
-
-## Questions for the owner
-
-- Should **Clear them** also end the streak? Its question names only stars and saved moves, and a
-  marked day is never unmarked, so the marks and both streaks stay.
-- Should it wipe a hint that no win has paid for yet? Stars are earned again "by the usual rules",
-  in which only playing again after a win wipes a hint, so that hint stays and costs its star.
 
 ## The rules
 
@@ -68,9 +61,9 @@ Where the brief was open, the page decides like this.
 - A hint belongs to its shelf, so it counts in every tab, and playing again wipes it in every tab.
   The win has to come after the hint: an older one that's still showing in another tab won't do.
   A tab that's still playing the game that took the hint marks the shelf again as it goes on.
-- At 360 pixels wide, with the browser's text at up to 200%, every button is whole and nothing scrolls
-  sideways. Rows of buttons wrap, and the letter keys, top bar and calendar stop growing when they fill
-  the width.
+- At 360 pixels wide, with the browser's text at up to 200%, every button is whole and nothing
+  scrolls sideways. Rows of buttons wrap, and the letter keys, the top bar and the calendar stop
+  growing when they fill the width.
 - While the player has no star, the welcome note shows on TEA POT and on any daily shelf. On a day's
   it's above the shelf, at any width, so that it covers nothing.
 
@@ -110,22 +103,24 @@ Dates are the player's own.
 
 ### Saving
 
-- Every save that fails shows a warning, even if the last one was dismissed. The warning goes when
-  a later save works.
-- Once there's room, whatever a tab does next is saved as usual, on top of what other tabs have saved.
+A win or a clearing that the page shows without a warning is kept, within the limits in bold.
+
+- Every save that fails shows the warning, even if the last one was dismissed. It goes when the tab
+  next saves a game.
+- Once there's room, whatever a tab does next is saved as usual, on top of what other tabs saved.
 - What was done while the storage was full is saved along with that tab's next move, hint or change
   of shelf. **It may be lost if another tab saves first,** and it's lost if the tab is closed or
   reloaded first. That goes for a clearing too.
-- Whatever fails to be saved, a late win never marks its day, and no day loses a saved mark. Stars
-  are saved only once their marks are, so a win on the day may keep its mark and lose its stars, but
-  never the other way round.
+- Whatever fails to be saved, a late win never marks its day, and a saved mark stays. Stars are
+  saved only once their marks are, so a win on the day may keep its mark and lose its stars, but not
+  the other way round.
 - If the browser is killed, the stars, marks, moves, hints and clearings **from two seconds or more
   before** are there when the page next opens, unless the disk took longer than that to write them.
-  The sound setting, and what a tab with an older page did, can still lose their last minute.
+  The sound setting, and **what a tab with an older page did,** can still lose their last minute.
 - What a kill took comes back from a backup a moment after the page opens, and the shelf on the
-  screen follows. Anything done in that moment is replaced, with the warning. The warning also shows
-  if the browser refuses to keep the backup.
-- If two tabs save within a few milliseconds of each other, one save may be lost with no warning.
+  screen follows. Anything done in that moment is replaced, with the warning. A save also warns if
+  the browser refuses to keep the backup.
+- **If two tabs save within a few milliseconds,** one save may be lost with no warning.
 
 ## What's proved
 
@@ -135,8 +130,8 @@ weight as given.
 **The proofs are about the rules, and stop at the buttons, the screen and the browser's storage.**
 It's only tested that the page asks the rules and obeys them, that it records each thing you do, and
 that saved moves are read back as they were. So "no star is ever lost", "cleared stars stay cleared"
-and "only a win on the day marks it" are proved only in the parts below. Each can fail if the
-storage has been full or two tabs save at the same moment. REVIEWS.md has examples.
+and "only a win on the day marks it" are proved only in the parts below. Each can fail if two tabs
+save at the same moment.
 
 ### Moves
 
@@ -180,13 +175,13 @@ storage has been full or two tabs save at the same moment. REVIEWS.md has exampl
   with its whole allowance.
 - It wipes a hint only if the shelf's saved game is a win that came after the hint.
 - There's something to clear exactly when some shelf has a star or a saved move.
-- Clearing leaves the same days marked, provided that the marks are saved first.
+- Clearing leaves the same days marked, provided that the marks are saved. That it's taken back if
+  they can't be is only tested.
 
 ### Days, streaks and links
 
 - Recording a daily win marks its shelf if it's on its own date, and otherwise leaves it as it was.
-  No other shelf's mark changes. This needs both the stars and the marks to be saved: a late win
-  whose stars alone are saved passes for a win on the day.
+  No other shelf's mark changes. That holds too if the marks are saved and the stars aren't.
 - The marked days are just the dates of the marked shelves. The streak is the whole run of them that
   ends today, or yesterday if today isn't marked, and the best streak is the longest run. Finding a
   saved shelf's date, and which date follows which, are only tested.
@@ -196,6 +191,14 @@ storage has been full or two tabs save at the same moment. REVIEWS.md has exampl
 - Only a daily win has a result to copy. It holds that game's date, stars, par and places of the
   bubble, and no letters. It has a hint exactly when that cost a star. Writing it as three lines is
   only tested.
+
+### Failed saves
+
+- A save writes stars only after the writing of the marks has reported success. That the report is
+  true is only tested.
+- When a tab finds that the saved games have changed, it takes them just as they are, so stars that
+  it couldn't save can't undo a clearing. While nothing has changed, it keeps all that it couldn't
+  save. It never keeps unsaved stars without their marks.
 
 The compiler also checks that only Hint and the making of a day's puzzle run the solver, and that
 only Knock them all crooked runs the clearing. It's only tested that this waits for Clear them, that
@@ -222,15 +225,18 @@ own solution is shown after a win.
 - What the calendar shows for each day, with up to five years of wins.
 - That a mark outlasts another tab's moves, its save at the same moment and storage that was full.
   The marks are saved apart from the games, so only a daily win within a few milliseconds of
-  another, or of a clearing, could lose one. A mark from before the calendar could also be lost by a
-  clearing in a tab that can't save its marks.
+  another, or of a clearing, could lose one or leave a late win marked.
 - That saved moves are read back as they were, which shelf the page opens at and which comes next.
-- Two tabs at once, which are compared with a plain model over 16 runs of random steps. They share
-  hints and stars through the browser's storage. If that's full, the page says so, and what a tab
-  has done since stays in that tab. If both save within a few milliseconds, one save may be lost.
+- Two tabs at once, which are compared with a plain model over 16 runs of random steps. Another
+  model covers what's kept and when the warning shows, as the storage fills and frees, over 8 runs.
 - That cleared stars stay cleared, in a tab that still shows a win, slept through the clearing or
-  couldn't save. One that couldn't save goes on showing its own stars until it's reloaded. A
-  clearing is a save like any other, so it can fail or be lost in the two ways above.
+  couldn't save.
+- All of the backup. A script kills a real browser two seconds after each kind of thing that's
+  saved. A power cut hasn't been tried.
+- Late wins, wins on the day and clearings in a real browser whose storage has room for 0 to 200
+  characters, in steps of 20.
+- That Clear them is clear of the button that asks, in 48 window sizes, and that the buttons of 15
+  screens fit a phone at five sizes of text.
 - Everything on the screen: the handlers, the figures and the drawing, saving and reloading, held
   keys, double clicks and fitting a phone. One test plays all 24 shelves from the keyboard.
 
@@ -238,15 +244,17 @@ No test listens to the sounds, and the page hasn't been tried with a screen read
 
 ## The code
 
-It's all in site/src, and each file's tests are beside it.
+It's all in site/src, and each file's tests are beside it. The scripts in test/ drive the built page
+in Chromium, to kill it, fill its storage and enlarge its text.
 
 | Files | What they hold |
 |-|-|
 | letters, words, level, route, puzzle, game, tilt, progress | The rules and their claims, with no vars or views |
-| days, marks, streak, link, score | The same, for the calendar, streaks, links and results |
+| days, marks, streak, link, score, saves | The same, for the calendar, streaks, links, results and what's saved |
 | solver, hint, house, daily, places | The puzzles, and the search that makes and checks them |
 | proofs/solver | The lemmas behind the solver's claims |
 | session, wall_clock, keys, sound, wording | The state, what changes it, and what the page says |
+| saving, backup, warning | The browser's storage, the copy that outlasts a kill, and the warning |
 | scene, spirit_level, ornaments, cat, geometry | The SVG drawing |
 | app, top_bar, bench, ticket, tools, ending, rooms, help, panel, stars | The HTML around it |
 | calendar, tally, share | The calendar, the two streaks and Copy result |
@@ -258,3 +266,7 @@ filter, and the move ticket, the five weights and a month's days are in a fixed 
 move isn't a toast, which would be far from the letters that it's about, and nor is a refused link,
 which has to show until a shelf is opened. The calendar doesn't use list_keys, since its arrows go
 two ways and on into other months.
+
+The backup is a file of the page's own, and not Stet's `:unsent` area, which also outlasts a kill.
+That area has other keys, so a tab that still has an older page would no longer share its wins and
+clearings with the rest.
