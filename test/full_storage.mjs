@@ -50,6 +50,9 @@ const clearOldWin = (room, hasHint) => browser.inPrivate("/", async tab => {
   assert(day === "won on the day" || (mayFail && day === "3 stars, won on the day"), context);
 });
 
+// This is too little for the marks, and the clearing makes just enough for a slot's own notes.
+await clearOldWin(32, false);
+
 for (let room = 0; room <= 200; room += step) {
   await Promise.all([
     ...[null, "Restart"].flatMap(button => [winLate(room, button), winOnTheDay(room, button)]),
