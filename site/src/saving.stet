@@ -96,21 +96,9 @@ fn catch_up() {
 
 // Stars that the saved marks know nothing of pass for a win on the day, so the marks go first.
 fn write() {
-  claim before write_progress(progress) {
-    last write_marks() returned true or not progress.has_any_star()
-  }
+  claim before write_progress() { last write_marks() returned true }
 
-  progress = @latest.progress
-  if write_marks() {
-    _ = write_progress(progress)
-  } else if not progress.has_any_star() {
-    // A clearing may make room for its marks. If it doesn't, it's taken back, since some of them
-    // may rest on the stars.
-    (old_text, old_progress) = (Storage.get(:local, progress_key), @stored.progress)
-    if write_progress(progress) and not write_marks() {
-      if Storage.set(:local, progress_key, old_text) { @stored.progress = old_progress }
-    }
-  }
+  if write_marks() { write_progress() } else { write_if_cleared(@latest) }
 }
 
 fn write_marks() -> Bool {
@@ -121,10 +109,23 @@ fn write_marks() -> Bool {
   true
 }
 
-fn write_progress(progress: Progress) -> Bool {
-  if progress == @stored.progress { return true }
-  @progress_slot.set(progress)
-  if @progress_slot.has_failed { return false }
-  @stored.progress = progress
-  true
+fn write_progress() {
+  if @latest.progress == @stored.progress { return }
+  @progress_slot.set(@latest.progress)
+  if not @progress_slot.has_failed { @stored.progress = @latest.progress }
+}
+
+// A clearing may make room for its marks. If it doesn't, it's taken back, since some of them may
+// rest on the stars. This goes around the slots, whose own notes could take up that room.
+fn write_if_cleared(saves: Saves) {
+  claim if saves.progress.has_any_star() { Storage.set never called }
+
+  if saves.progress.has_any_star() { return }
+  before = Storage.get(:local, progress_key)
+  if not Storage.set(:local, progress_key, json.encode(saves.progress)) { return }
+  if Storage.set(:local, marks_key, json.encode(saves.marks)) {
+    @stored = saves
+  } else {
+    _ = Storage.set(:local, progress_key, before)
+  }
 }
