@@ -64,6 +64,8 @@ Where the brief was open, the page decides like this.
 - At 360 pixels wide, with the browser's text at up to 200%, every button is whole and nothing
   scrolls sideways. Rows of buttons wrap, and the letter keys, the top bar and the calendar stop
   growing when they fill the width.
+- Typing a space scrolls a short window, which can take the tiles off the screen until the next
+  letter.
 - While the player has no star, the welcome note shows on TEA POT and on any daily shelf. On a day's
   it's above the shelf, at any width, so that it covers nothing.
 
@@ -121,6 +123,8 @@ A win or a clearing that the page shows without a warning is kept, within the li
   screen follows. Anything done in that moment is replaced, with the warning. A save also warns if
   the browser refuses to keep the backup.
 - **If two tabs save within a few milliseconds,** one save may be lost with no warning.
+- **A damaged save looks like a new player's,** with no warning. The next save copies its text to
+  "progress.unread" in the browser's storage, but the page never offers it.
 
 ## What's proved
 
