@@ -145,6 +145,11 @@ class Tab {
     return this.send("Page.setFontSizes", { fontSizes: { standard: 16 * percent / 100 } });
   }
 
+  // The page hears nothing of this, and its timers don't move.
+  moveClock(hours) {
+    return this.run(ms => { const now = Date.now; Date.now = () => now() + ms; }, hours * 3_600_000);
+  }
+
   drawn() { return this.run(() => new Promise(done => requestAnimationFrame(() => done()))); }
 
   // Presses the button whose label starts like this.
