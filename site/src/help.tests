@@ -1,5 +1,5 @@
 import test_tabs { css, open_tab }
-import ./player { choose_day, february_28, make_moves }
+import ./player { choose_day, february_28, make_moves, moves_left, ticket }
 
 test "the help works through an example, whose sums are right" with test_tabs {
   tab = open_tab("/")
@@ -16,6 +16,20 @@ test "a newcomer is told how to start, until they've straightened a shelf" with 
   expect tab.is_visible(css(".welcome"))
   for key in ["t", "i", "p", "enter"] { tab.press(key) }
   expect not tab.is_visible(css(".welcome"))
+}
+
+test "a newcomer can see the example, take a hint, run out of moves and still win" with test_tabs {
+  tab = open_tab("/")
+  tab.click("See an example")
+  expect tab.texts(css("dialog h2")) == ["How to play"]
+  for button in ["Close", "Hint"] { tab.click(button) }
+  make_moves(tab, "TO SPOT, MY SPOT, MY SHOT")
+  tab.click("Start from the top")
+  expect ticket(tab) == ["TEA POT"] and moves_left(tab) == "3 moves left"
+  make_moves(tab, "TIP POT")
+  expect tab.texts(css(".verdict"))
+    == ["TIP and POT weigh 6 each. You took 1 move, right on par, with a hint."]
+  expect tab.count(css(".award .earned")) == 2
 }
 
 test "a friend who comes by a link is welcomed too, until they have a star" with test_tabs {

@@ -1,7 +1,7 @@
 // What's kept when a save fails.
 import random
 import test_tabs { BrowserTab, css, open_tab }
-import ./player { clear_them, is_warning, look_up_tally, make_moves, open_shelf }
+import ./player { clear_them, is_warning, look_up_tally, make_moves, open_shelf, ticket }
 
 with test_tabs
 
@@ -60,6 +60,37 @@ test "every save that fails shows the warning, once, even if it was dismissed" {
 
   tab.click("Hint")
   expect tab.count("Dismiss") == 1
+}
+
+test "OK takes the warning away until the next failure, and a save that works ends it" {
+  tab = open_tab("/")
+  tab.set_storage_full(true)
+  make_moves(tab, "TO SPOT")
+  expect is_warning(tab)
+  tab.click("OK")
+  expect not is_warning(tab)
+  make_moves(tab, "JOT POT")
+  expect is_warning(tab)
+  tab.set_storage_full(false)
+  make_moves(tab, "JOT BOW")
+  expect_kept([tab], "1 of 24 shelves straight, 2 of 72 stars")
+}
+
+test "a damaged save looks like a new player's, and its text is set aside at the next move" {
+  tab = open_tab("/")
+  make_moves(tab, "TIP POT")
+  tab.click("Next shelf")
+  make_moves(tab, "JAMS BOON, JAMS BODY")
+  whole = tab.stored(:local, "progress") else panic("nothing was saved")
+  damaged = whole[..whole.size - 5]
+  tab.store(:local, "progress", damaged, is_heard: each(false, true))
+  tab.reload()
+  expect ticket(tab) == ["TEA POT"]
+  expect look_up_tally(tab) == "0 of 24 shelves straight, 0 of 72 stars"
+  make_moves(tab, "TO SPOT")
+  expect not is_warning(tab)
+  tab.reload()
+  expect ticket(tab) == ["TEA POT", "TO SPOT"] and tab.stored(:local, "progress.unread") == damaged
 }
 
 const wins: List<(Text, Text)> = [
