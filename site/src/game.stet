@@ -1,5 +1,6 @@
 // One attempt at a puzzle: the moves made so far, and the letters pencilled in for the next.
 import time { Date }
+import ./hint_cost { GameHint }
 import ./letters { Letter, changed_places, count_changes }
 import ./level { Forecast, Level, forecast, is_legal, most_changes }
 import ./puzzle { Puzzle }
@@ -14,25 +15,20 @@ pub type Game {
   pub readonly puzzle: Puzzle,
   pub readonly route: Route,
   pub readonly draft: List<Letter>,
-  // The shelf is marked as having had a hint, which may have been in another tab.
-  pub is_helped: Bool = false,
-  // This game took a hint itself, and hasn't been won since.
-  pub owes_for_hint: Bool = false,
+  pub hint: GameHint = :not_taken,
 }
   claim @route.start() == @puzzle.start()
   claim @route.moves() <= @puzzle.allowance
   claim @draft.size == @route.end().letters.size
   claim count_changes(@route.end().letters, @draft) <= 2
 
-// Playing changes the moves and the pencilled letters, but not the puzzle or the mark of a hint.
+// Playing changes the moves and the pencilled letters, but not the puzzle or the hint.
 spec fn is_same_attempt(before: Game, after: Game) -> Bool {
-  after.puzzle == before.puzzle
-    and after.is_helped == before.is_helped
-    and after.owes_for_hint == before.owes_for_hint
+  after.puzzle == before.puzzle and after.hint == before.hint
 }
 
 pub fn Game.new(puzzle: Puzzle) -> Game {
-  claim result.puzzle == puzzle and result.route.moves() == 0 and not result.is_helped
+  claim result.puzzle == puzzle and result.route.moves() == 0 and result.hint == :not_taken
   claim result.draft == puzzle.start().letters
 
   Game { puzzle, route: Route(puzzle.start()), draft: puzzle.start().letters }
@@ -49,15 +45,17 @@ pub fn Game.stage(self) -> Stage {
   if @level().is_solved() { :solved } else if @moves_left() == 0 { :out_of_moves } else { :playing }
 }
 
+pub fn Game.is_helped(self) -> Bool { @hint != :not_taken }
+
 // There's a star for straightening the shelf, one for making par, and one for needing no hint.
 pub fn Game.stars(self) -> Int {
   claim 0 <= result <= most_stars and (result > 0) == @level().is_solved()
   claim if @level().is_solved() {
-    result == 1 + Int(@route.moves() <= @puzzle.solution.moves()) + Int(not @is_helped)
+    result == 1 + Int(@route.moves() <= @puzzle.solution.moves()) + Int(@hint == :not_taken)
   }
 
   if @stage() != :solved { return 0 }
-  [true, @route.moves() <= @puzzle.par(), not @is_helped].count(is_earned => is_earned)
+  [true, @route.moves() <= @puzzle.par(), not @is_helped()].count(is_earned => is_earned)
 }
 
 // The date of the daily shelf that this game has won, if it has won one.
@@ -141,13 +139,4 @@ pub fn Game.undo(edit self) {
   var route = copy @route
   route.take_back()
   self = Game { ..self, draft: route.end().letters, route }
-}
-
-// A hint is held against the player until they've finished, and not just until they restart.
-pub fn Game.restarted(self) -> Game {
-  claim result.puzzle == @puzzle and result.route.moves() == 0
-  claim result.draft == @puzzle.start().letters
-  claim result.is_helped == (@is_helped and not @level().is_solved())
-
-  Game { ..Game(@puzzle), is_helped: @is_helped and @stage() != :solved }
 }

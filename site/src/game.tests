@@ -47,23 +47,24 @@ test "when the moves run out the game stops, until one is undone" {
 }
 
 test "a win earns a star, with one more for par and one more for taking no hint" {
-  (moves, is_helped, stars) = each(
-    ("tippot", false, 3),
-    ("tippot", true, 2),
-    ("tospot jotpot jotbow", false, 2),
-    ("tospot jotpot jotbow", true, 1),
-    ("tospot jotpot", false, 0),
+  (moves, hint, stars) = each(
+    ("tippot", GameHint.not_taken, 3),
+    ("tippot", GameHint.from_shelf, 2),
+    ("tippot", GameHint.its_own, 2),
+    ("tospot jotpot jotbow", GameHint.not_taken, 2),
+    ("tospot jotpot jotbow", GameHint.from_shelf, 1),
+    ("tospot jotpot", GameHint.not_taken, 0),
   )
 
   var game = tea_pot()
-  game.is_helped = is_helped
+  game.hint = hint
   for letters in moves.words() { play(edit game, letters) }
   expect game.stars() == stars
 }
 
 test "undoing a move doesn't wipe a hint" {
   var game = tea_pot()
-  game.is_helped = true
+  game.hint = :from_shelf
   play(edit game, "tospot")
   game.undo()
   play(edit game, "tippot")

@@ -19,14 +19,14 @@ test "wins from before there were marks count, but not the house's or unfinished
     _ = progress.note(game, :play)
   }
 
-  _ = progress.note(win_on("2027-02-28").restarted(), :hint)
+  _ = progress.note(Game(win_on("2027-02-28").puzzle), :hint)
   expect marked_days(Marks(), progress) == Set.of([date("2027-02-27"), date("2029-02-03")])
 }
 
 test "clearing keeps the marks, even those from before there were any, and adds none" {
   var marks = Marks(), progress = Progress()
   _ = progress.note(win_on("2027-02-26"), :play)
-  _ = progress.note(win_on("2027-02-27").restarted(), :hint)
+  _ = progress.note(Game(win_on("2027-02-27").puzzle), :hint)
   for day in ["2027-02-28", "2027-03-01"] {
     marks.note(progress.note(win_on(day), :play), false, date("2027-03-01"))
   }
@@ -51,7 +51,7 @@ test "marks agree with a plain set, however the date moves" (turns: List<Turn>) 
       progress.clear()
     }
 
-    game = if turn.is_won { wins[turn.day] } else { wins[turn.day].restarted() }
+    game = if turn.is_won { wins[turn.day] } else { Game(wins[turn.day].puzzle) }
     had_stars = progress.stars(game.puzzle.name()) > 0
     marks.note(progress.note(game, turn.deed), had_stars, date(days[turn.today]))
     if turn.is_won and turn.deed != :restart and turn.day == turn.today {

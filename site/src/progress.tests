@@ -3,12 +3,12 @@ import ./helpers { play, solved }
 fn won(number: Int) -> Game { solved(shelves[number].puzzle) }
 
 test "the best stars are kept, along with the latest attempt" {
-  var progress = Progress(), game = won(0).restarted()
+  var progress = Progress(), game = Game(shelves[0].puzzle)
   _ = progress.note(won(0), :play)
   play(edit game, "tospot")
-  game.is_helped = true
+  game.hint = :from_shelf
   var owing = copy game
-  owing.owes_for_hint = true
+  owing.hint = :its_own
   expect progress.note(game, :hint) == owing
   expect progress.stars("TEA POT") == 3 and progress.house_stars() == 3
   expect progress.resume(shelves[0].puzzle) == game
@@ -57,7 +57,19 @@ test "saved moves that break the rules are dropped" {
 test "a hint is kept even if the saved moves are dropped" {
   var progress = Progress()
   progress.records["TEA POT"] = Record { stars: 0, route: "TEA POT, JAR TAX", is_helped: true }
-  expect progress.resume(shelves[0].puzzle).is_helped
+  expect progress.resume(shelves[0].puzzle).is_helped()
+}
+
+test "a hint is saved as the two flags that older pages read" {
+  (hint, flags) = each(
+    (ShelfHint.not_taken, `"is_helped":false,"has_fresh_hint":false`),
+    (ShelfHint.owed, `"is_helped":true,"has_fresh_hint":true`),
+    (ShelfHint.paid_for, `"is_helped":true,"has_fresh_hint":false`),
+  )
+
+  saved = `{"stars":2,"route":"TEA POT",` + flags + "}"
+  expect json.encode(Record(2, "TEA POT", hint)) == saved
+  expect json.decode<Record>(saved).hint() == hint
 }
 
 test "the next crooked shelf skips the straight ones, and wraps round" {
@@ -100,6 +112,6 @@ test "clearing leaves a hint just as restarting the saved game would, however of
   for _ in 0..2 {
     cleared.clear()
     expect cleared.resume(shelves[0].puzzle) == game and cleared.stars("TEA POT") == 0
-    expect cleared.has_fresh_hint("TEA POT") == has_fresh_hint
+    expect (cleared.hint("TEA POT") == :owed) == has_fresh_hint
   }
 }

@@ -24,7 +24,7 @@ pub fn score_of(game: Game) -> Score? {
     day: try game.day_won(),
     stars: game.stars(),
     par: game.puzzle.par(),
-    is_helped: game.is_helped,
+    is_helped: game.is_helped(),
     bubbles: game.route.levels.map(level => level.bubble),
   }
 }

@@ -66,7 +66,7 @@ pub fn verdict(game: Game) -> Text {
   (left, right) = (level.letters[..level.bubble], level.letters[level.bubble..])
   over = game.route.moves() - game.puzzle.par()
   score = if over > 0 { "{over} over par" } else { "right on par" }
-  help = if game.is_helped { ", with a hint" } else { "" }
+  help = if game.is_helped() { ", with a hint" } else { "" }
   "{spell(left)} and {spell(right)} weigh {total_weight(left)} each. "
     + "You took {game.route.moves().with_noun("move", "moves")}, {score}{help}."
 }
