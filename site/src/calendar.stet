@@ -16,19 +16,19 @@ var cursor = first_day
 live month = @cursor.year_month()
 
 pub fn show() {
-  wall_clock.update()
-  go_to(if session.place is :daily(day) { day } else { wall_clock.today })
+  today = wall_clock.today()
+  @cursor = nearest_day(if session.place is :daily(day) { day } else { today }, today)
   @is_open = true
   focus_cursor()
 }
 
-fn go_to(day: Date) { @cursor = nearest_day(day, wall_clock.today) }
+fn go_to(day: Date) { @cursor = nearest_day(day, wall_clock.shown_date) }
 
 fn focus_cursor() { Window.focus("day-{@cursor}") }
 
 fn can_turn(months: Int) -> Bool {
   next = @month.plus_months(months) else return false
-  has_shelf(next.first_day(), wall_clock.today)
+  has_shelf(next.first_day(), wall_clock.shown_date)
 }
 
 fn turn(months: Int) {
@@ -64,8 +64,7 @@ action choose(day: Date) {
   skip if running
 
   // The date can go back while the calendar is open, as it may on a flight west.
-  wall_clock.update()
-  if not has_shelf(day, wall_clock.today) { return }
+  if not has_shelf(day, wall_clock.today()) { return }
   @is_open = false
   await next_draw()
   session.open(:daily(day))
@@ -138,8 +137,8 @@ view Day(day: Date, standing: Standing?) {
     class.straight={standing is some(:won(_))}
     class.open={session.place == :daily(day)}
     aria-label="{locale.date(day, :full)}{result}{if is_marked { ", won on the day" } else { "" }}"
-    aria-current={if day == wall_clock.today { "date" }}
-    disabled={not has_shelf(day, wall_clock.today)}
+    aria-current={if day == wall_clock.shown_date { "date" }}
+    disabled={not has_shelf(day, wall_clock.shown_date)}
     tabindex={if day == @cursor { 0 } else { -1 }}
     on.keydown={press(event, day)}
     on.click={choose(day)}

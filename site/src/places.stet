@@ -9,8 +9,6 @@ const daily_bookmark = "daily"
 
 pub type Place = house(Int) | daily(Date)
 
-pub fn today() -> Date { locale.local_date(Clock.now()) else time.date(Clock.now()) }
-
 pub fn shelf_at(place: Place) -> Shelf {
   match place {
     :house(number) => shelves[number]
@@ -33,14 +31,14 @@ pub fn bookmark_for(place: Place) -> Text {
 }
 
 // Someone who left off on a daily shelf comes back to today's, unless they were partway through.
-pub fn bookmarked_place(progress: Progress) -> Place {
+pub fn bookmarked_place(progress: Progress, today: Date) -> Place {
   (first_word, rest) = progress.bookmark.cut(' ')
   if first_word != daily_bookmark {
     return :house(shelves.find_where(shelf => shelf.puzzle.name() == progress.bookmark) else 0)
   }
 
   // An older bookmark has no date.
-  date = Date.parse(rest else "") else return :daily(today())
+  date = Date.parse(rest else "") else return :daily(today)
   game = progress.resume(daily_shelf(date).puzzle)
-  :daily(if game.route.moves() > 0 and game.stage() != :solved { date } else { today() })
+  :daily(if game.route.moves() > 0 and game.stage() != :solved { date } else { today })
 }

@@ -18,10 +18,10 @@ pub live progress = saving.latest.progress
 pub live marked = marked_days(saving.latest.marks, @progress)
 
 // The link that the page was opened by. It stays in the address, for a reload to find.
-pub var followed_link: Link? = router.query("day").map(text => read_link(text, wall_clock.today))
+pub var followed_link: Link? = router.query("day").map(text => read_link(text, wall_clock.shown_date))
 live linked_place: Place? = if @followed_link is some(:opens(day)) { :daily(day) } else { none }
 
-pub var place = @linked_place else bookmarked_place(@progress)
+pub var place = @linked_place else bookmarked_place(@progress, wall_clock.shown_date)
 live shelf = shelf_at(@place)
 pub var game = @progress.resume(@shelf.puzzle)
 pub live room = @shelf.room
@@ -43,7 +43,7 @@ pub live marked_tiles =
 
 task reopen_after_kill {
   await until saving.is_restored
-  @place = @linked_place else bookmarked_place(@progress)
+  @place = @linked_place else bookmarked_place(@progress, wall_clock.today())
   @game = @progress.resume(@shelf.puzzle)
   begin()
 }
@@ -157,7 +157,6 @@ pub fn start_over() {
 
 // The game is read inside a change, which sees what's newest even if this tab has been asleep.
 pub fn open(destination: Place) {
-  wall_clock.update()
   if @linked_place != destination { forget_link() }
   @place = destination
   (puzzle, bookmark) = (@shelf.puzzle, bookmark_for(@place))
@@ -192,8 +191,7 @@ fn start_turn() {
 }
 
 fn save(deed: Deed) {
-  wall_clock.update()
-  (latest, bookmark, today) = (@game, bookmark_for(@place), wall_clock.today)
+  (latest, bookmark, today) = (@game, bookmark_for(@place), wall_clock.today())
   @game = saving.change(it => {
     it.progress.bookmark = bookmark
     it.note(latest, deed, today)

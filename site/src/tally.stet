@@ -3,7 +3,7 @@ import ./streak { streaks_of }
 import ./wall_clock
 
 pub view StreakTally() {
-  streaks = streaks_of(session.marked, wall_clock.today)
+  streaks = streaks_of(session.marked, wall_clock.shown_date)
 
   <dl class="streaks">
     <div><dt>"Streak"</dt><dd>"{streaks.current}"</dd></div>

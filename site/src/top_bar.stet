@@ -2,17 +2,17 @@ import icons { Icon }
 import widgets/tooltips { Tooltips }
 import ./calendar
 import ./help
-import ./places { today }
 import ./rooms
 import ./session
 import ./sound
+import ./wall_clock
 
 pub view TopBar() {
   <header>
     <h1>"The Restless Bubble"</h1>
     <nav>
       <button on.click={rooms.show()}><Icon name={icons.house}/><span>"Shelves"</span></button>
-      <button on.click={session.open(:daily(today()))}>
+      <button on.click={session.open(:daily(wall_clock.today()))}>
         <Icon name={icons.sun}/><span>"Daily shelf"</span>
       </button>
       <button on.click={calendar.show()}>
