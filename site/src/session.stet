@@ -1,6 +1,7 @@
 // What the player is doing now, and everything that they can do about it.
 import browser
 import router
+import ./backup
 import ./game { Game }
 import ./hint { way_to_win }
 import ./letters { Letter, changed_places }
@@ -9,13 +10,13 @@ import ./link { Link, read_link }
 import ./marks { marked_days }
 import ./places { Place, bookmark_for, bookmarked_place, shelf_at }
 import ./progress { Deed }
-import ./saving
 import ./sound
+import ./tab_sync
 import ./wall_clock
 import ./wording
 
-pub live progress = saving.latest.progress
-pub live marked = marked_days(saving.latest.marks, @progress)
+pub live progress = tab_sync.saves.progress
+pub live marked = marked_days(tab_sync.saves.marks, @progress)
 
 // The link that the page was opened by. It stays in the address, for a reload to find.
 pub var followed_link: Link? = router.query("day").map(text => read_link(text, wall_clock.shown_date))
@@ -42,7 +43,7 @@ pub live marked_tiles =
   @suggestion.map(next => changed_places(@game.level().letters, next.letters)) else []
 
 task reopen_after_kill {
-  await until saving.is_restored
+  await until backup.is_restored
   @place = @linked_place else bookmarked_place(@progress, wall_clock.today())
   @game = @progress.resume(@shelf.puzzle)
   begin()
@@ -160,7 +161,7 @@ pub fn open(destination: Place) {
   if @linked_place != destination { forget_link() }
   @place = destination
   (puzzle, bookmark) = (@shelf.puzzle, bookmark_for(@place))
-  @game = saving.change(it => {
+  @game = tab_sync.change(it => {
     it.progress.bookmark = bookmark
     it.progress.resume(puzzle)
   })
@@ -169,7 +170,7 @@ pub fn open(destination: Place) {
 }
 
 pub fn clear_shelves() {
-  saving.change(it => it.clear())
+  tab_sync.change(it => it.clear())
   open(:house(0))
 }
 
@@ -192,7 +193,7 @@ fn start_turn() {
 
 fn save(deed: Deed) {
   (latest, bookmark, today) = (@game, bookmark_for(@place), wall_clock.today())
-  @game = saving.change(it => {
+  @game = tab_sync.change(it => {
     it.progress.bookmark = bookmark
     it.note(latest, deed, today)
   })
