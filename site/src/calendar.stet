@@ -6,7 +6,7 @@ import ./days { Standing, first_day, has_shelf, nearest_day, standings_in }
 import ./panel { Panel }
 import ./session
 import ./stars { Stars }
-import ./tally { StreakTally }
+import ./streak_counts { StreakCounts }
 import ./wall_clock
 
 var is_open = false
@@ -101,7 +101,7 @@ pub view Calendar() {
         </div>
         <Month/>
         <div class="foot">
-          <StreakTally/>
+          <StreakCounts/>
           <p class="legend"><span class="bubble"></span>"Won on the day"</p>
         </div>
       </div>

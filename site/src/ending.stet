@@ -4,7 +4,7 @@ import ./score { score_of }
 import ./session
 import ./share { CopyResult }
 import ./stars { Stars }
-import ./tally { StreakTally }
+import ./streak_counts { StreakCounts }
 import ./wording
 
 pub view Solved() {
@@ -26,7 +26,7 @@ pub view Solved() {
     <p class="par-route">
       "The carpenter's way: "<span>{wording.describe_route(game.puzzle.solution)}</span>
     </p>
-    if session.place is :daily(_) { <StreakTally/> }
+    if session.place is :daily(_) { <StreakCounts/> }
     <div class="row">
       <button on.click={session.start_over()}>"Play again"</button>
       if score_of(game) is some(score) { <CopyResult class="copy" score={score}/> }

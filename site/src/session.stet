@@ -1,6 +1,7 @@
 // What the player is doing now, and everything that they can do about it.
 import browser
 import router
+import time { Date }
 import ./backup
 import ./game { Game }
 import ./hint { way_to_win }
@@ -19,12 +20,13 @@ pub live progress = tab_sync.saves.progress
 pub live marked = marked_days(tab_sync.saves.marks, @progress)
 
 // The link that the page was opened by. It stays in the address, for a reload to find.
-pub var followed_link: Link? = router.query("day").map(text => read_link(text, wall_clock.shown_date))
+pub var followed_link: Link? =
+  router.query("day").map(text => read_link(text, wall_clock.shown_date))
 live linked_place: Place? = if @followed_link is some(:opens(day)) { :daily(day) } else { none }
 
-pub var place = @linked_place else bookmarked_place(@progress, wall_clock.shown_date)
+pub var place = opening_place(wall_clock.shown_date)
 live shelf = shelf_at(@place)
-pub var game = @progress.resume(@shelf.puzzle)
+pub var game = saved_game()
 pub live room = @shelf.room
 pub live next_shelf = @progress.next_crooked(if @place is :house(number) { number + 1 } else { 0 })
 pub live has_pencilled = not @game.pencilled_places().is_empty()
@@ -42,11 +44,15 @@ pub var suggestion: Level? = none
 pub live marked_tiles =
   @suggestion.map(next => changed_places(@game.level().letters, next.letters)) else []
 
+fn opening_place(today: Date) -> Place { @linked_place else bookmarked_place(@progress, today) }
+
+fn saved_game() -> Game { @progress.resume(@shelf.puzzle) }
+
 task reopen_after_kill {
   await until backup.is_restored
-  @place = @linked_place else bookmarked_place(@progress, wall_clock.today())
-  @game = @progress.resume(@shelf.puzzle)
-  begin()
+  @place = opening_place(wall_clock.today())
+  @game = saved_game()
+  start_turn(at_tile: 0)
 }
 
 pub fn select(at: Int) {
@@ -115,7 +121,7 @@ pub fn release() {
 
   save(:play)
   if @game.stage() == :solved { sound.chime() } else { sound.glug(drift) }
-  start_turn()
+  start_turn(at_tile: @cursor)
 }
 
 // Pencilled letters are the latest thing that was done, so they're undone before any move is.
@@ -126,7 +132,7 @@ pub fn undo() {
   } else if @can_undo {
     @game.undo()
     save(:play)
-    start_turn()
+    start_turn(at_tile: @cursor)
   }
 }
 
@@ -153,7 +159,7 @@ pub fn give_hint() {
 
 pub fn start_over() {
   save(:restart)
-  begin()
+  start_turn(at_tile: 0)
 }
 
 // The game is read inside a change, which sees what's newest even if this tab has been asleep.
@@ -166,7 +172,7 @@ pub fn open(destination: Place) {
     it.progress.resume(puzzle)
   })
 
-  begin()
+  start_turn(at_tile: 0)
 }
 
 pub fn clear_shelves() {
@@ -180,21 +186,17 @@ fn forget_link() {
   router.replace(Href.on_this_site(window.location.pathname) else "/")
 }
 
-fn begin() {
-  @cursor = 0
-  start_turn()
-}
-
-fn start_turn() {
+fn start_turn(at_tile: Int) {
+  @cursor = at_tile
   @complaint = none
   @suggestion = none
   if @game.stage() == :playing { select(@cursor) }
 }
 
 fn save(deed: Deed) {
-  (latest, bookmark, today) = (@game, bookmark_for(@place), wall_clock.today())
+  (played, bookmark, today) = (@game, bookmark_for(@place), wall_clock.today())
   @game = tab_sync.change(it => {
     it.progress.bookmark = bookmark
-    it.note(latest, deed, today)
+    it.note(played, deed, today)
   })
 }

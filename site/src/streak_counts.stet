@@ -1,8 +1,9 @@
+// Shows the streak and the best streak.
 import ./session
 import ./streak { streaks_of }
 import ./wall_clock
 
-pub view StreakTally() {
+pub view StreakCounts() {
   streaks = streaks_of(session.marked, wall_clock.shown_date)
 
   <dl class="streaks">
