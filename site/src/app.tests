@@ -1,5 +1,5 @@
 import test_tabs { css, open_blank_tab, open_tab, role, wait }
-import ./player { make_move, moves_left, ticket }
+import ./player { follow_hint, make_move, moves_left, open_shelf, ticket }
 
 with test_tabs
 
@@ -26,12 +26,8 @@ test "however much later it comes, a reload leaves only a day's shelf that's not
   set_time_limit(120s)
   (is_daily, moves, absence) = (each(false, true), each(0..=3), each(1m, 16h, 400 * 24h))
   tab = open_tab("/")
-  tab.click(if is_daily { "Daily shelf" } else { "Shelves" })
-  if not is_daily { tab.click("MY CAKE, par 3, 0 stars") }
-  for _ in 0..moves {
-    for key in ["?", "?", "enter"] { tab.press(key) }
-  }
-
+  if is_daily { tab.click("Daily shelf") } else { open_shelf(tab, "MY CAKE") }
+  for _ in 0..moves { follow_hint(tab) }
   before = tab.texts(css(".ticket"))
   wait(absence)
   tab.reload()
@@ -63,17 +59,17 @@ test "the game goes on when nothing can be saved" {
   expect ticket(tab) == ["JAM SPOON"]
 }
 
-test "the longest level, and both dialogs, fit a small phone" {
+test "How to play, Calendar, Shelves and the longest level fit a small phone" {
   tab = open_tab("/")
   tab.set_reduced_motion(true)
   tab.resize(340, 700)
-  for button in ["How to play", "Shelves"] {
-    tab.press("escape")
+  for button in ["How to play", "Calendar", "Shelves"] {
     tab.click(button)
     expect not tab.overflows_horizontally(css("dialog"))
+    tab.press("escape")
   }
 
-  tab.click("GLUE BOTTLE, par 5, 0 stars")
+  open_shelf(tab, "GLUE BOTTLE")
   expect not tab.overflows_horizontally(css("html"))
   for box in tab.bounding_boxes(css(".tile .face, .key, .release, nav button")) {
     expect box.x >= 0.0 and box.x + box.width <= 340.0 and box.y + box.height <= 700.0

@@ -1,12 +1,12 @@
 // test/killed_browser.mjs kills a real browser. Here, a kill just puts local storage back.
 import test_tabs { BrowserTab, css, open_blank_tab, open_tab }
 import ./player {
-  clear_them, is_warning, look_up_tally, make_moves, march_1, open_shelf, streaks, ticket,
+  clear_them, is_warning, look_up_tally, make_moves, march_1, no_stars, open_shelf, stars_won,
+  streaks, ticket,
 }
 
 with test_tabs
 
-const no_stars = "0 of 24 shelves straight, 0 of 72 stars"
 const one_shelf = "1 of 24 shelves straight, 3 of 72 stars"
 
 // Takes some steps in a tab, and then closes it and has local storage forget them.
@@ -38,7 +38,7 @@ test "a kill straight after the last one loses nothing either" {
   second = open_blank_tab()
   kill_after(second, () => second.visit("/"))
   third = open_tab("/")
-  expect third.count(css(".award .earned")) == 3 and streaks(third) == "1 and 1"
+  expect stars_won(third) == 3 and streaks(third) == "1 and 1"
 }
 
 test "what an older page saved is backed up as soon as this one opens" {

@@ -1,5 +1,5 @@
 import test_tabs { css, open_tab, wait }
-import ./player { make_move, notice, ticket, tile, tiles, totals, write }
+import ./player { make_move, notice, open_shelf, ticket, tile, tiles, totals, write }
 
 with test_tabs
 
@@ -108,8 +108,7 @@ test "Enter on another button presses that button, and makes no move" {
 
 test "the bubble can be driven to the last letter, but not off the end" {
   tab = open_tab("/")
-  tab.click("Shelves")
-  tab.click("OX TAIL, par 2, 0 stars")
+  open_shelf(tab, "OX TAIL")
   for letters in ["oxtake", "as"] { make_move(tab, letters) }
   expect totals(tab) == "1 11" and tab.texts(css(".piece b")) == ["nothing", "ASTAKE"]
   tab.press("enter")

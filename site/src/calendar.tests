@@ -1,4 +1,3 @@
-// A test's clock starts just after 09:00 UTC on March 1, 2027.
 import json
 import test_tabs { BrowserTab, css, open_blank_tab, open_tab, wait }
 import ./daily { daily_shelf }
@@ -6,8 +5,8 @@ import ./helpers { date, solved }
 import ./marks { Marks }
 import ./progress { Progress }
 import ./player {
-  cell, choose_day, clear_them, february_28, make_moves, march_1, march_2, moves_left, streaks,
-  ticket,
+  cell, choose_day, clear_them, february_28, follow_hint, make_moves, march_1, march_2, moves_left,
+  open_shelf, streaks, ticket,
 }
 
 with test_tabs
@@ -48,7 +47,9 @@ test "the calendar runs from January 1, 2027 to today, in weeks from Monday" {
   expect month_shown(tab) == "January 2027"
   tab.click("Next month")
   expect month_shown(tab) == "February 2027"
-  for button in ["Close", "Shelves", "TEA POT, par 1, 0 stars", "Calendar"] { tab.click(button) }
+  tab.click("Close")
+  open_shelf(tab, "TEA POT")
+  tab.click("Calendar")
   expect month_shown(tab) == "March 2027"
 }
 
@@ -198,7 +199,7 @@ test "a month of six weeks fits a small phone, and its buttons stay put as it's 
   tab.resize(360, 700)
   wait(91 * 24h)
   tab.click("Daily shelf")
-  for key in ["?", "?", "enter"] { tab.press(key) }
+  follow_hint(tab)
   tab.click("Calendar")
   expect square(tab, "2027-05-31") == "under way"
   expect not tab.overflows_horizontally(css("html, dialog, .day"))

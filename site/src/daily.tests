@@ -3,7 +3,7 @@ import sha256
 import test_tabs { BrowserTab, css, open_blank_tab, open_tab, wait }
 import ./game { Game }
 import ./house { shelves }
-import ./player { make_move, moves_left, ticket }
+import ./player { follow_hint, look_up_tally, make_move, moves_left, no_stars, ticket }
 import ./progress { Progress }
 
 fn day(offset: Int) -> Date {
@@ -73,7 +73,7 @@ test "the daily shelf is shared, survives a reload and changes the next day" wit
   friend.click("Daily shelf")
   expect ticket(friend) == first
 
-  for key in ["?", "?", "enter"] { tab.press(key) }
+  follow_hint(tab)
   tab.reload()
   expect ticket(tab)[..1] == first and moves_left(tab) == "4 moves left"
   title = tab.texts(css(".ticket h2"))
@@ -86,17 +86,12 @@ test "the daily shelf is shared, survives a reload and changes the next day" wit
 test "after the daily shelf, the house carries on where it was" with test_tabs {
   tab = open_tab("/")
   tab.click("Daily shelf")
-  for _ in 0..3 {
-    for key in ["?", "?", "enter"] { tab.press(key) }
-  }
-
+  for _ in 0..3 { follow_hint(tab) }
   tab.click("Next shelf")
   expect ticket(tab) == ["TEA POT"]
-  tab.click("Shelves")
-  expect tab.texts(css(".tally")) == ["0 of 24 shelves straight, 0 of 72 stars"]
+  expect look_up_tally(tab) == no_stars
 }
 
-// A test's clock starts just after 09:00 UTC on March 1, 2027.
 fn open_daily_in(zone: Str) -> BrowserTab {
   tab = open_blank_tab()
   tab.set_time_zone(zone)
@@ -152,10 +147,7 @@ test "a day that draws an earlier day's words doesn't open already won" with tes
   wait(186 * 24h)
   tab.click("Daily shelf")
   expect heading_and_start(tab) == "Daily, Sep 3, 2027: GOD REEFS"
-  for _ in 0..3 {
-    for key in ["?", "?", "enter"] { tab.press(key) }
-  }
-
+  for _ in 0..3 { follow_hint(tab) }
   expect tab.is_visible("Dead level!")
   wait(519 * 24h)
   tab.click("Daily shelf")

@@ -1,5 +1,5 @@
 import test_tabs { css, open_tab, role }
-import ./player { make_move, moves_left, ticket, tiles, write }
+import ./player { make_move, moves_left, stars_won, ticket, tiles, write }
 
 with test_tabs
 
@@ -32,7 +32,7 @@ test "a win on the last move earns two stars, and the ticket has every move" {
   expect tab.texts(css(".ticket .weights")) == ["4 : 6", "3 : 8", "11 : 6", "11 : 11"]
   expect tab.texts(css(".ticket mark")).join("") == "OSJTBW"
   expect tab.texts(css(".verdict")) == ["JOT and BOW weigh 11 each. You took 3 moves, 2 over par."]
-  expect tab.is_visible(role(:img, "2 of 3 stars")) and tab.count(css(".award .earned")) == 2
+  expect tab.is_visible(role(:img, "2 of 3 stars")) and stars_won(tab) == 2
   expect tab.texts(css(".par-route span")).map(text => text.replace("\u{a0}", " "))
     == ["TEA POT → TIP POT"]
   tab.click("Play again")

@@ -1,5 +1,5 @@
 import test_tabs { css, open_tab }
-import ./player { choose_day, february_28, make_moves, moves_left, ticket }
+import ./player { choose_day, february_28, make_moves, moves_left, open_shelf, stars_won, ticket }
 
 test "the help works through an example, whose sums are right" with test_tabs {
   tab = open_tab("/")
@@ -29,13 +29,13 @@ test "a newcomer can see the example, take a hint, run out of moves and still wi
   make_moves(tab, "TIP POT")
   expect tab.texts(css(".verdict"))
     == ["TIP and POT weigh 6 each. You took 1 move, right on par, with a hint."]
-  expect tab.count(css(".award .earned")) == 2
+  expect stars_won(tab) == 2
 }
 
 test "a friend who comes by a link is welcomed too, until they have a star" with test_tabs {
   tab = open_tab("/?day=2027-02-28")
   expect tab.is_visible(css(".welcome"))
-  for button in ["Shelves", "JAM SPOON, par 2, 0 stars"] { tab.click(button) }
+  open_shelf(tab, "JAM SPOON")
   expect not tab.is_visible(css(".welcome"))
   choose_day(tab, "2027-02-28")
   expect tab.is_visible(css(".welcome"))
@@ -43,7 +43,7 @@ test "a friend who comes by a link is welcomed too, until they have a star" with
   expect not tab.is_visible(css(".welcome"))
   choose_day(tab, "2027-02-27")
   expect not tab.is_visible(css(".welcome"))
-  for button in ["Shelves", "TEA POT, par 1, 0 stars"] { tab.click(button) }
+  open_shelf(tab, "TEA POT", saying: "par 1, 0 stars")
   expect not tab.is_visible(css(".welcome"))
 }
 

@@ -1,7 +1,7 @@
 import test_tabs { css, open_tab, role }
 import ./helpers { play }
 import ./house { shelves }
-import ./player { make_move, notice, ticket, tiles, write }
+import ./player { follow_hint, make_move, notice, open_shelf, ticket, tiles, write }
 
 test "following the hints straightens every shelf at par" {
   for shelf in shelves {
@@ -103,17 +103,15 @@ test "the key for a hint does nothing once the shelf is straight" with test_tabs
 
 test "a hint in rarer words can be followed to a win" with test_tabs {
   tab = open_tab("/")
-  tab.click("Shelves")
-  tab.click("JAM SPOON, par 2, 0 stars")
+  open_shelf(tab, "JAM SPOON")
   make_move(tab, "jamspe")
-  for key in ["?", "?", "enter"] { tab.press(key) }
+  follow_hint(tab)
   expect ticket(tab) == ["JAM SPOON", "JAMS PEON", "AIMS PEON"] and tab.is_visible("Dead level!")
 }
 
 test "a dead end is reported, even with moves to spare" with test_tabs {
   tab = open_tab("/")
-  tab.click("Shelves")
-  tab.click("JAM SPOON, par 2, 0 stars")
+  open_shelf(tab, "JAM SPOON")
   make_move(tab, "jambn")
   tab.click("Hint")
   expect notice(tab) == "It can't be done from here in 3 moves. Try Undo."
@@ -121,10 +119,9 @@ test "a dead end is reported, even with moves to spare" with test_tabs {
 
 test "following the hints makes par, where only a rarer word can" with test_tabs {
   tab = open_tab("/")
-  tab.click("Shelves")
-  tab.click("SPARE KEY, par 2, 0 stars")
+  open_shelf(tab, "SPARE KEY")
   make_move(tab, "sparever")
-  for key in ["?", "?", "enter"] { tab.press(key) }
+  follow_hint(tab)
   expect tab.is_visible(role(:img, "2 of 3 stars")) and ticket(tab).size == 3
 }
 

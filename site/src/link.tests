@@ -1,6 +1,7 @@
-// A test's clock starts just after 09:00 UTC on March 1, 2027.
 import test_tabs { css, open_blank_tab, open_tab, wait }
-import ./player { choose_day, february_28, make_move, make_moves, ticket, write }
+import ./player {
+  choose_day, february_28, make_move, make_moves, open_shelf, stars_won, ticket, write,
+}
 
 with test_tabs
 
@@ -9,7 +10,7 @@ const no_shelf = "There's no shelf for that day."
 
 test "a link opens its day, and a reload stays there until another shelf is opened" {
   tab = open_tab("/")
-  for button in ["Shelves", "JAM SPOON, par 2, 0 stars"] { tab.click(button) }
+  open_shelf(tab, "JAM SPOON")
   tab.visit("/?day=2027-02-27")
   expect ticket(tab) == ["SAG TAMES"] and tab.count(css(".bad-link")) == 0
   tab.reload()
@@ -17,7 +18,7 @@ test "a link opens its day, and a reload stays there until another shelf is open
   choose_day(tab, "2027-02-27")
   tab.reload()
   expect ticket(tab) == ["SAG TAMES"]
-  for button in ["Shelves", "TEA POT, par 1, 0 stars"] { tab.click(button) }
+  open_shelf(tab, "TEA POT")
   expect tab.is_focused(css("#tile-0"))
   tab.reload()
   expect ticket(tab) == ["TEA POT"] and tab.address() == "/"
@@ -32,7 +33,7 @@ test "a link has the visitor's own moves and hint, and a reload keeps it once it
   expect ticket(tab) == ["FADES ARM", "FADES FRY"]
   make_moves(tab, "FADE AWRY, FADE ALLY")
   tab.reload()
-  expect ticket(tab)[1..].join(", ") == february_28 and tab.count(css(".award .earned")) == 2
+  expect ticket(tab)[1..].join(", ") == february_28 and stars_won(tab) == 2
   expect ticket(open_tab("/?day=2027-02-28", browser: "friend")) == ["FADES ARM"]
 
   // Coming back by the calendar doesn't bring the link back.

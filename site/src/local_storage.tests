@@ -1,7 +1,7 @@
 // What's kept when a save fails.
 import random
 import test_tabs { BrowserTab, css, open_tab }
-import ./player { clear_them, is_warning, look_up_tally, make_moves, open_shelf, ticket }
+import ./player { clear_them, is_warning, look_up_tally, make_moves, no_stars, open_shelf, ticket }
 
 with test_tabs
 
@@ -40,7 +40,7 @@ test "a tab whose save failed goes on saving, and another tab's stars stay" {
 test "a tab whose save failed can clear the shelves, with what another tab has won since" {
   (first, second) = overtaken_tabs()
   clear_them(first)
-  expect_kept([first, second], "0 of 24 shelves straight, 0 of 72 stars")
+  expect_kept([first, second], no_stars)
 }
 
 test "every save that fails shows the warning, once, even if it was dismissed" {
@@ -86,7 +86,7 @@ test "a damaged save looks like a new player's, and its text is set aside at the
   tab.store(:local, "progress", damaged, is_heard: each(false, true))
   tab.reload()
   expect ticket(tab) == ["TEA POT"]
-  expect look_up_tally(tab) == "0 of 24 shelves straight, 0 of 72 stars"
+  expect look_up_tally(tab) == no_stars
   make_moves(tab, "TO SPOT")
   expect not is_warning(tab)
   tab.reload()

@@ -1,4 +1,5 @@
-// How a page test plays, and reads the page.
+// How a page test plays, and reads the page. Its clock starts just after 09:00 UTC on
+// March 1, 2027.
 import test_tabs { BrowserTab, css }
 
 // Wins at par, of the days around the one that a test starts on.
@@ -30,6 +31,14 @@ pub fn make_moves(tab: BrowserTab, levels: Str) {
   for level in levels.split(',') { make_move(tab, level.replace(" ", "").lower_ascii()) }
 }
 
+// Asks for a hint, has its letters pencilled in and makes the move.
+pub fn follow_hint(tab: BrowserTab) {
+  for key in ["?", "?", "enter"] { tab.press(key) }
+}
+
+// The stars of the win that's on the screen.
+pub fn stars_won(tab: BrowserTab) -> Int { tab.count(css(".award .earned")) }
+
 // The streak and then the best streak, in the part of the page that's named.
 pub fn streaks(tab: BrowserTab, part: Str = ".ending") -> Text {
   tab.texts(css("{part} .streaks dd")).join(" and ")
@@ -54,6 +63,8 @@ pub fn clear_them(tab: BrowserTab) {
   for button in ["Shelves", knock_button, "Clear them"] { tab.click(button) }
 }
 
+pub const no_stars = "0 of 24 shelves straight, 0 of 72 stars"
+
 // What Shelves says of the whole house.
 pub fn look_up_tally(tab: BrowserTab) -> Text {
   tab.click("Shelves")
@@ -62,9 +73,10 @@ pub fn look_up_tally(tab: BrowserTab) -> Text {
   shown
 }
 
-pub fn open_shelf(tab: BrowserTab, name: Str) {
+// With `saying`, this also checks the rest of the shelf's label, as in "par 1, 2 stars".
+pub fn open_shelf(tab: BrowserTab, name: Str, saying: Str? = none) {
   tab.click("Shelves")
-  tab.click(css(".choice", showing: name))
+  tab.click(if saying is some(rest) { "{name}, {rest}" } else { css(".choice", showing: name) })
 }
 
 pub fn is_warning(tab: BrowserTab) -> Bool {

@@ -1,31 +1,38 @@
 import test_tabs { BrowserTab, css, open_tab }
 import ./player {
-  choose_day, clear_them, knock_button, look_up_tally, make_move, make_moves, moves_left, ticket,
-  tiles, write,
+  choose_day, clear_them, follow_hint, knock_button, look_up_tally, make_move, make_moves,
+  moves_left, no_stars, open_shelf, ticket, tiles, write,
 }
 
 with test_tabs
 
+test "every shelf's label has its name, its par and its stars" {
+  pars = [1, 2, 2, 2, 2, 3, 2, 2, 2, 3, 3, 3, 2, 2, 3, 3, 4, 4, 2, 3, 3, 3, 4, 5]
+  tab = open_tab("/")
+  tab.click("Shelves")
+  for number, shelf in shelves {
+    name = shelf.puzzle.name()
+    expect tab.name_of(css(".choice", showing: name)) == "{name}, par {pars[number]}, 0 stars"
+  }
+}
+
 test "a shelf can be left half done, and picked up again" {
   tab = open_tab("/")
   make_move(tab, "tos")
-  tab.click("Shelves")
-  expect tab.texts(css(".tally")) == ["0 of 24 shelves straight, 0 of 72 stars"]
-  tab.click("GLUE BOTTLE, par 5, 0 stars")
+  expect look_up_tally(tab) == no_stars
+  open_shelf(tab, "GLUE BOTTLE", saying: "par 5, 0 stars")
   expect ticket(tab) == ["GLUE BOTTLE"] and moves_left(tab) == "7 moves left"
   expect tab.texts(css(".ticket h2")) == ["Workshop, shelf 24"] and tab.is_focused(css("#tile-0"))
   tab.press("end")
   tab.press("s")
-  tab.click("Shelves")
-  tab.click("TEA POT, par 1, 0 stars")
+  open_shelf(tab, "TEA POT", saying: "par 1, 0 stars")
   expect ticket(tab) == ["TEA POT", "TO SPOT"] and tiles(tab) == "TOSPOT"
 }
 
 test "Next shelf goes on from this one, and not back to one that was skipped" {
   tab = open_tab("/")
   expect tab.texts(css(".ticket h2")) == ["Kitchen, shelf 1"]
-  tab.click("Shelves")
-  tab.click("JAM SPOON, par 2, 0 stars")
+  open_shelf(tab, "JAM SPOON")
   for letters in ["yam", "yamssoon", "yamsdown"] { make_move(tab, letters) }
   expect tab.texts(css(".verdict"))
     == ["YAMS and DOWN weigh 11 each. You took 3 moves, 1 over par."]
@@ -76,10 +83,7 @@ test "the whole house can be straightened, one shelf after another" {
   // The daily shelf isn't part of the house.
   tab.press("escape")
   tab.click("Daily shelf")
-  for _ in 0..3 {
-    for key in ["?", "?", "enter"] { tab.press(key) }
-  }
-
+  for _ in 0..3 { follow_hint(tab) }
   expect tab.is_visible("Dead level!")
 }
 
@@ -141,19 +145,19 @@ test "Clear them puts every shelf back to its start, opens TEA POT and leaves th
   expect tab.is_visible("Every shelf is crooked again.")
   tab.reload()
   expect ticket(tab) == ["TEA POT"] and tab.attribute("Sound", "aria-pressed") == "true"
-  expect look_up_tally(tab) == "0 of 24 shelves straight, 0 of 72 stars" and not can_knock(tab)
+  expect look_up_tally(tab) == no_stars and not can_knock(tab)
   for name in ["JAM SPOON", "HOT SCONE"] {
-    for button in ["Shelves", "{name}, par 2, 0 stars"] { tab.click(button) }
+    open_shelf(tab, name, saying: "par 2, 0 stars")
     expect ticket(tab) == [name] and moves_left(tab) == "4 moves left"
   }
 }
 
 test "a cleared shelf earns just the stars of its new win" {
   tab = open_tab("/")
-  for button in ["Shelves", "JAM SPOON, par 2, 0 stars"] { tab.click(button) }
+  open_shelf(tab, "JAM SPOON")
   make_moves(tab, "JAMS BOON, JAMS BODY")
   clear_them(tab)
-  for button in ["Shelves", "JAM SPOON, par 2, 0 stars"] { tab.click(button) }
+  open_shelf(tab, "JAM SPOON", saying: "par 2, 0 stars")
   make_moves(tab, "YAM SPOON, JAMS BOON, JAMS BODY")
   expect look_up_tally(tab) == "1 of 24 shelves straight, 2 of 72 stars"
 }

@@ -22,6 +22,7 @@ pub live marked = marked_days(tab_sync.saves.marks, @progress)
 // The link that the page was opened by. It stays in the address, for a reload to find.
 pub var followed_link: Link? =
   router.query("day").map(text => read_link(text, wall_clock.shown_date))
+
 live linked_place: Place? = if @followed_link is some(:opens(day)) { :daily(day) } else { none }
 
 pub var place = opening_place(wall_clock.shown_date)

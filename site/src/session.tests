@@ -2,12 +2,11 @@
 import random
 import test_tabs { BrowserTab, css, open_blank_tab, open_tab }
 import ./player {
-  clear_them, is_warning, knock_button, look_up_tally, make_move, make_moves, ticket,
+  clear_them, follow_hint, is_warning, knock_button, look_up_tally, make_move, make_moves, no_stars,
+  open_shelf, stars_won, ticket,
 }
 
 with test_tabs
-
-fn stars_won(tab: BrowserTab) -> Int { tab.count(css(".award .earned")) }
 
 test "moving and restarting in another tab doesn't wipe a hint" {
   first = open_tab("/")
@@ -85,7 +84,7 @@ test "a game that took a hint pays for it, even if another tab saved at the same
 
 test "a tab that slept through another's hint still counts it" {
   first = open_tab("/")
-  for key in ["?", "?", "enter"] { first.press(key) }
+  follow_hint(first)
   won = first.stored(:local, "progress")
   first.click("Play again")
   first.click("Hint")
@@ -94,8 +93,7 @@ test "a tab that slept through another's hint still counts it" {
   sleeper.store(:local, "progress", won)
   sleeper.visit("/")
   sleeper.store(:local, "progress", first.stored(:local, "progress"), is_heard: false)
-  sleeper.click("Shelves")
-  sleeper.click("TEA POT, par 1, 2 stars")
+  open_shelf(sleeper, "TEA POT", saying: "par 1, 2 stars")
   expect ticket(sleeper) == ["TEA POT"]
   make_move(sleeper, "tip")
   expect stars_won(sleeper) == 2
@@ -131,12 +129,10 @@ test "a new tab opens at the shelf that was last played on, in any tab" {
   expect ticket(open_tab("/")) == ["TEA POT", "TO SPOT"]
 }
 
-const no_stars = "0 of 24 shelves straight, 0 of 72 stars"
-
 test "other tabs keep their games through a clearing, and only a new win earns stars" {
   (first, second, third) = (open_tab("/"), open_tab("/"), open_tab("/"))
   make_move(first, "tip")
-  for button in ["Shelves", "JAM SPOON, par 2, 0 stars"] { second.click(button) }
+  open_shelf(second, "JAM SPOON", saying: "par 2, 0 stars")
   make_moves(second, "JAMS BOON")
   clear_them(third)
   for key in ["enter", "?", "control+z"] { first.press_in(css("#tile-0"), key) }
@@ -273,8 +269,11 @@ test "two tabs agree with a plain model of the moves, the hint and the stars" {
         owes[which] = false
       }
       :reopen => {
-        tab.click("Shelves")
-        tab.click("TEA POT, par 1, {best} {if best == 1 { "star" } else { "stars" }}")
+        open_shelf(
+          tab,
+          "TEA POT",
+          saying: "par 1, {best} {if best == 1 { "star" } else { "stars" }}",
+        )
         levels = latest
         owes[which] = false
       }

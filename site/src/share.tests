@@ -1,6 +1,5 @@
-// A test's clock starts just after 09:00 UTC on March 1, 2027.
 import test_tabs { BrowserTab, css, open_tab }
-import ./player { choose_day, february_28, make_move, make_moves, march_1, streaks }
+import ./player { choose_day, february_28, make_move, make_moves, march_1, streaks, write }
 
 fn copy_lines(tab: BrowserTab) -> List<Text> {
   tab.click("Copy result")

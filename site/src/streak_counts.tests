@@ -1,6 +1,5 @@
-// A test's clock starts just after 09:00 UTC on March 1, 2027.
 import test_tabs { css, open_blank_tab, open_tab, wait }
-import ./player { make_move, make_moves, march_1, march_2, streaks }
+import ./player { make_move, make_moves, march_1, march_2, stars_won, streaks }
 
 with test_tabs
 
@@ -33,7 +32,7 @@ test "a game has to be won by the player's own midnight, wherever they are" {
   make_moves(tab, "BUG MOTTO, BUGS ONTO")
   wait(pause)
   make_moves(tab, "OURS ONTO")
-  expect tab.count(css(".award .earned")) == 3 and streaks(tab) == expected
+  expect stars_won(tab) == 3 and streaks(tab) == expected
 }
 
 test "a mark outlasts all that another tab does to the same day, and a reload" {
