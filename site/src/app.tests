@@ -1,4 +1,5 @@
 import test_tabs { css, open_blank_tab, open_tab, role, wait }
+import ./old_saves { old_save }
 import ./player { follow_hint, make_move, moves_left, open_shelf, ticket }
 
 with test_tabs
@@ -83,8 +84,7 @@ test "clicking and typing at random never breaks the page" {
 
 test "a daily game that the first version saved is picked up" {
   tab = open_blank_tab()
-  record = `{"stars":0,"route":"RUG MOTTO, BUG MOTTO","is_helped":false}`
-  tab.store(:local, "progress", `{"bookmark":"daily","records":{"RUG MOTTO":` + record + "}}")
+  tab.store(:local, "progress", old_save("RUG MOTTO, BUG MOTTO", stars: 0, bookmark: "daily"))
   tab.visit("/")
   expect ticket(tab) == ["RUG MOTTO", "BUG MOTTO"] and moves_left(tab) == "4 moves left"
 }

@@ -1,5 +1,6 @@
 // test/killed_browser.mjs kills a real browser. Here, a kill just puts local storage back.
 import test_tabs { BrowserTab, css, open_blank_tab, open_tab }
+import ./old_saves { old_save }
 import ./player {
   clear_them, is_warning, look_up_tally, make_moves, march_1, no_stars, open_shelf, stars_won,
   streaks, ticket,
@@ -44,8 +45,7 @@ test "a kill straight after the last one loses nothing either" {
 test "what an older page saved is backed up as soon as this one opens" {
   tab = open_blank_tab()
   kill_after(tab, () => {
-    record = `{"stars":3,"route":"TEA POT, TIP POT","is_helped":false}`
-    tab.store(:local, "progress", `{"records":{"TEA POT":` + record + "}}")
+    tab.store(:local, "progress", old_save("TEA POT, TIP POT", stars: 3))
     tab.visit("/")
   })
 

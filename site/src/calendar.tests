@@ -2,12 +2,12 @@ import json
 import test_tabs { BrowserTab, css, open_blank_tab, open_tab, wait }
 import ./daily { daily_shelf }
 import ./helpers { date, solved }
-import ./marks { Marks }
-import ./progress { Progress }
+import ./old_saves { old_save, two_wins_before_the_calendar }
 import ./player {
   cell, choose_day, clear_them, february_28, follow_hint, make_moves, march_1, march_2, moves_left,
   open_shelf, streaks, ticket,
 }
+import ./saves { Saves }
 
 with test_tabs
 
@@ -116,14 +116,7 @@ test "a game that's finished just after midnight has its stars and no mark" {
 
 test "wins that were saved before the calendar count as won on the day, even once replayed" {
   tab = open_blank_tab()
-  tab.store(
-    :local,
-    "progress",
-    `{"bookmark":"daily 2027-02-28","records":{`
-      + `"SAG TAMES":{"stars":2,"route":"SAG TAMES","is_helped":false,"has_fresh_hint":false},`
-      + `"FADES ARM":{"stars":3,"route":"FADES ARM, FADES FRY, FADE AWRY, FADE ALLY",`
-      + `"is_helped":false,"has_fresh_hint":false}}}`,
-  )
+  tab.store(:local, "progress", two_wins_before_the_calendar)
   tab.visit("/")
   for button in ["Calendar", "Previous month"] { tab.click(button) }
   expect square(tab, "2027-02-27") == "**o" and square(tab, "2027-02-28") == "***o"
@@ -173,9 +166,7 @@ test "clearing keeps the marks and the streak, and another tab's calendar loses 
 test "clearing keeps an older page's marks, even if this tab slept or the storage was full" {
   tab = open_tab("/")
   make_moves(tab, "TIP POT")
-  record = `{"stars":3,"route":"FADES ARM","is_helped":false}`
-  saved = `{"records":{"FADES ARM":` + record + "}}"
-  tab.store(:local, "progress", saved, is_heard: each(false, true))
+  tab.store(:local, "progress", old_save("FADES ARM", stars: 3), is_heard: each(false, true))
   tab.set_storage_full(each(false, true))
   clear_them(tab)
   tab.set_storage_full(false)
@@ -247,15 +238,15 @@ test "the focus stays in the calendar when a month's button runs out, and Escape
 
 test "five years of wins are all found, with the one that came late, and can be cleared" {
   set_time_limit(120s)
-  var progress = Progress(), marks = Marks()
+  var saves = Saves {}
   for day in first_day.through(date("2031-12-31")) {
     won_on = if day == date("2031-12-01") { date("2031-12-02") } else { day }
-    marks.note(progress.note(solved(daily_shelf(day).puzzle), :play), false, won_on)
+    _ = saves.note(solved(daily_shelf(day).puzzle), :play, won_on)
   }
 
   tab = open_blank_tab()
-  tab.store(:local, "progress", json.encode(progress))
-  tab.store(:local, "marks", json.encode(marks))
+  tab.store(:local, "progress", json.encode(saves.progress))
+  tab.store(:local, "marks", json.encode(saves.marks))
   wait(1766 * 24h)
   tab.visit("/")
   tab.click("Calendar")

@@ -1,6 +1,7 @@
 // Each tab has a game of its own, but they share a shelf's stars and the mark of its hint.
 import random
 import test_tabs { BrowserTab, css, open_blank_tab, open_tab }
+import ./old_saves { old_save }
 import ./player {
   clear_them, follow_hint, is_warning, knock_button, look_up_tally, make_move, make_moves, no_stars,
   open_shelf, stars_won, ticket,
@@ -109,11 +110,7 @@ test "a hint costs its star even when nothing can be saved" {
 
 test "a win that the first version saved has its hint until it's played again" {
   tab = open_blank_tab()
-  tab.store(
-    :local,
-    "progress",
-    `{"records":{"TEA POT":{"stars":2,"route":"TEA POT, TIP POT","is_helped":true}}}`,
-  )
+  tab.store(:local, "progress", old_save("TEA POT, TIP POT", stars: 2, is_helped: true))
   tab.visit("/")
   expect stars_won(tab) == 2
   tab.click("Play again")

@@ -1,4 +1,5 @@
 import test_tabs { css, open_blank_tab, open_tab, wait }
+import ./old_saves { old_save }
 import ./player { make_move, make_moves, march_1, march_2, stars_won, streaks }
 
 with test_tabs
@@ -66,8 +67,7 @@ test "a mark outlasts another tab's save at the same moment" {
 test "a late win keeps the mark of an older page's win, even one that this tab slept through" {
   tab = open_tab("/")
   tab.click("Daily shelf")
-  record = `{"stars":3,"route":"RUG MOTTO","is_helped":false}`
-  tab.store(:local, "progress", `{"records":{"RUG MOTTO":` + record + "}}", is_heard: false)
+  tab.store(:local, "progress", old_save("RUG MOTTO", stars: 3), is_heard: false)
   wait(24h)
   make_moves(tab, march_1)
   expect streaks(tab) == "1 and 1"
