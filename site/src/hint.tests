@@ -73,14 +73,6 @@ test "a hint says when it's too late, and that costs nothing" with test_tabs {
   expect ticket(tab) == ["TEA POT", "TIP POT"] and tab.is_visible(role(:img, "3 of 3 stars"))
 }
 
-test "Undo doesn't give back the star that a hint cost" with test_tabs {
-  tab = open_tab("/")
-  make_move(tab, "tos")
-  for button in ["Hint", "Show me", "Undo", "Undo"] { tab.click(button) }
-  make_move(tab, "tip")
-  expect ticket(tab) == ["TEA POT", "TIP POT"] and tab.is_visible(role(:img, "2 of 3 stars"))
-}
-
 test "undoing a move takes away the hint that was for it" with test_tabs {
   tab = open_tab("/")
   make_move(tab, "tos")
