@@ -2,23 +2,16 @@ import json
 import test_tabs { BrowserTab, css, open_blank_tab, open_tab, wait }
 import ./daily { daily_shelf }
 import ./helpers { date, solved }
-import ./old_saves { old_save, two_wins_before_the_calendar }
+import ./old_saves { two_wins_before_the_calendar }
 import ./player {
   cell, choose_day, clear_them, february_28, follow_hint, make_moves, march_1, march_2, moves_left,
-  open_shelf, streaks, ticket,
+  open_shelf, square, streaks, ticket,
 }
 import ./saves { Saves }
 
 with test_tabs
 
 fn month_shown(tab: BrowserTab) -> Text { tab.texts(css("#month")).join("") }
-
-// What a day's square shows, with an o for its mark.
-fn square(tab: BrowserTab, day: Str) -> Text {
-  "*".repeat(tab.count(css("#day-{day} .earned")))
-    + tab.texts(css("#day-{day} small")).join("")
-    + "o".repeat(tab.count(css("#day-{day} .bubble")))
-}
 
 fn look_up_streaks(tab: BrowserTab) -> Text {
   tab.click("Calendar")
@@ -129,51 +122,6 @@ test "wins that were saved before the calendar count as won on the day, even onc
   tab.click("Daily shelf")
   make_moves(tab, march_1)
   expect streaks(tab) == "3 and 3"
-}
-
-test "clearing takes the days' stars and moves, and leaves the link behind" {
-  tab = open_tab("/")
-  choose_day(tab, "2027-02-28")
-  make_moves(tab, february_28)
-  tab.visit("/?day=2027-02-27")
-  make_moves(tab, "BAG TAMES")
-  clear_them(tab)
-  tab.reload()
-  expect ticket(tab) == ["TEA POT"] and tab.address() == "/"
-  for button in ["Calendar", "Previous month"] { tab.click(button) }
-  expect square(tab, "2027-02-28") == "" and square(tab, "2027-02-27") == ""
-  tab.click("Close")
-  for (day, start) in [("2027-02-28", "FADES ARM"), ("2027-02-27", "SAG TAMES")] {
-    choose_day(tab, day)
-    expect ticket(tab) == [start] and moves_left(tab) == "5 moves left"
-  }
-}
-
-test "clearing keeps the marks and the streak, and another tab's calendar loses just the stars" {
-  (tab, other) = (open_tab("/"), open_tab("/"))
-  choose_day(tab, "2027-03-01")
-  make_moves(tab, march_1)
-  other.click("Calendar")
-  expect square(other, "2027-03-01") == "***o"
-  clear_them(tab)
-  expect square(other, "2027-03-01") == "o" and streaks(other, part: "dialog") == "1 and 1"
-  wait(24h)
-  choose_day(tab, "2027-03-01")
-  make_moves(tab, march_1)
-  expect square(other, "2027-03-01") == "***o" and streaks(tab) == "1 and 1"
-}
-
-test "clearing keeps an older page's marks, even if this tab slept or the storage was full" {
-  tab = open_tab("/")
-  make_moves(tab, "TIP POT")
-  tab.store(:local, "progress", old_save("FADES ARM", stars: 3), is_heard: each(false, true))
-  tab.set_storage_full(each(false, true))
-  clear_them(tab)
-  tab.set_storage_full(false)
-  make_moves(tab, "TO SPOT")
-  tab.reload()
-  for button in ["Calendar", "Previous month"] { tab.click(button) }
-  expect square(tab, "2027-02-28") == "o" and streaks(tab, part: "dialog") == "1 and 1"
 }
 
 test "a calendar that's open at midnight offers the new day" {

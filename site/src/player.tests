@@ -50,6 +50,13 @@ pub fn moves_left(tab: BrowserTab) -> Text { tab.texts(css(".allowance b")).join
 
 pub fn cell(day: Str) -> Text { css("#day-{day}") }
 
+// What a day's square shows, with an o for its mark.
+pub fn square(tab: BrowserTab, day: Str) -> Text {
+  "*".repeat(tab.count(css("#day-{day} .earned")))
+    + tab.texts(css("#day-{day} small")).join("")
+    + "o".repeat(tab.count(css("#day-{day} .bubble")))
+}
+
 // Turns the calendar back as far as a day, and chooses it.
 pub fn choose_day(tab: BrowserTab, day: Str) {
   tab.click("Calendar")

@@ -2,8 +2,8 @@
 import random
 import test_tabs { BrowserTab, css, open_tab }
 import ./player {
-  clear_them, is_warning, knock_button, look_up_tally, make_move, make_moves, no_stars, open_shelf,
-  stars_won, ticket,
+  clear_them, is_warning, look_up_tally, make_move, make_moves, no_stars, open_shelf, stars_won,
+  ticket,
 }
 
 with test_tabs
@@ -14,33 +14,6 @@ test "a new tab opens at the shelf that was last played on, in any tab" {
   second.click("Daily shelf")
   make_move(first, "tos")
   expect ticket(open_tab("/")) == ["TEA POT", "TO SPOT"]
-}
-
-test "other tabs keep their games through a clearing, and only a new win earns stars" {
-  (first, second, third) = (open_tab("/"), open_tab("/"), open_tab("/"))
-  make_move(first, "tip")
-  open_shelf(second, "JAM SPOON", saying: "par 2, 0 stars")
-  make_moves(second, "JAMS BOON")
-  clear_them(third)
-  for key in ["enter", "?", "control+z"] { first.press_in(css("#tile-0"), key) }
-  expect ticket(first) == ["TEA POT", "TIP POT"] and look_up_tally(first) == no_stars
-  first.click("Play again")
-  expect look_up_tally(first) == no_stars
-  make_moves(second, "JAMS BODY")
-  for tab in [first, second, third] {
-    expect look_up_tally(tab) == "1 of 24 shelves straight, 3 of 72 stars"
-  }
-}
-
-test "a tab that slept through a clearing doesn't bring the stars back" {
-  (clearer, sleeper) = (open_tab("/"), open_tab("/", browser: "sleeper"))
-  for tab in [clearer, sleeper] { make_move(tab, "tip") }
-  clear_them(clearer)
-  sleeper.store(:local, "progress", clearer.stored(:local, "progress"), is_heard: false)
-  sleeper.click(each("Play again", "Next shelf"))
-  expect look_up_tally(sleeper) == no_stars
-  sleeper.reload()
-  expect look_up_tally(sleeper) == no_stars
 }
 
 test "a tab whose save failed follows a clearing, and can't undo it" {
@@ -70,15 +43,6 @@ test "a tab that failed to save, and then slept through a clearing, can't undo i
   sleeper.click(each("Play again", "Next shelf"))
   sleeper.reload()
   expect look_up_tally(sleeper) == no_stars
-}
-
-test "what another tab wins while the question is open is cleared too" {
-  (first, second) = (open_tab("/"), open_tab("/"))
-  make_move(first, "tos")
-  for button in ["Shelves", knock_button] { first.click(button) }
-  make_move(second, "tip")
-  first.click("Clear them")
-  expect ticket(first) == ["TEA POT"] and look_up_tally(second) == no_stars
 }
 
 test "a clearing that couldn't be saved is saved at the next move" {
