@@ -1,7 +1,11 @@
-// What's kept when a save fails.
+// What's kept when a save fails, and what's made of one that's old or damaged.
 import random
-import test_tabs { BrowserTab, css, open_tab }
-import ./player { clear_them, is_warning, look_up_tally, make_moves, no_stars, open_shelf, ticket }
+import test_tabs { BrowserTab, css, open_blank_tab, open_tab, wait }
+import ./old_saves { old_save }
+import ./player {
+  clear_them, is_warning, look_up_tally, make_move, make_moves, march_1, march_2, moves_left,
+  no_stars, open_shelf, streaks, ticket,
+}
 
 with test_tabs
 
@@ -76,21 +80,69 @@ test "OK takes the warning away until the next failure, and a save that works en
   expect_kept([tab], "1 of 24 shelves straight, 2 of 72 stars")
 }
 
-test "a damaged save looks like a new player's, and its text is set aside at the next move" {
+test "the game goes on when nothing can be saved" {
   tab = open_tab("/")
-  make_moves(tab, "TIP POT")
+  tab.set_storage_full(true)
+  make_move(tab, "tip")
   tab.click("Next shelf")
-  make_moves(tab, "JAMS BOON, JAMS BODY")
-  whole = tab.stored(:local, "progress") else panic("nothing was saved")
-  damaged = whole[..whole.size - 5]
-  tab.store(:local, "progress", damaged, is_heard: each(false, true))
+  expect ticket(tab) == ["JAM SPOON"]
+}
+
+test "a win that couldn't be saved is saved later as it was, on the day or not" {
+  (delay, expected) = each((1m, "2 and 2"), (24h, "1 and 1"))
+  tab = open_tab("/")
+  tab.click("Daily shelf")
+  wait(delay)
+  tab.set_storage_full(true)
+  make_moves(tab, march_1)
+  tab.set_storage_full(false)
+  tab.click(each("Play again", "Next shelf"))
+  wait(25h - delay)
   tab.reload()
-  expect ticket(tab) == ["TEA POT"]
+  tab.click("Daily shelf")
+  make_moves(tab, march_2)
+  expect streaks(tab) == expected
+}
+
+test "a clearing that couldn't be saved is saved at the next move" {
+  tab = open_tab("/")
+  make_move(tab, "tip")
+  tab.set_storage_full(true)
+  clear_them(tab)
+  expect ticket(tab) == ["TEA POT"] and look_up_tally(tab) == no_stars
+  tab.set_storage_full(false)
+  make_move(tab, "tos")
+  tab.reload()
   expect look_up_tally(tab) == no_stars
-  make_moves(tab, "TO SPOT")
-  expect not is_warning(tab)
-  tab.reload()
-  expect ticket(tab) == ["TEA POT", "TO SPOT"] and tab.stored(:local, "progress.unread") == damaged
+}
+
+test "a tab whose save failed follows a clearing, and can't undo it" {
+  (clearer, stuck) = (open_tab("/"), open_tab("/"))
+  make_move(stuck, "tip")
+  stuck.click("Next shelf")
+  stuck.set_storage_full(true)
+  make_moves(stuck, "JAMS BOON, JAMS BODY")
+  stuck.set_storage_full(false)
+  clear_them(clearer)
+  expect is_warning(stuck) and look_up_tally(stuck) == no_stars
+  stuck.click(each("Play again", "Next shelf"))
+  expect not is_warning(stuck) and look_up_tally(stuck) == no_stars
+  stuck.reload()
+  for tab in [clearer, stuck] { expect look_up_tally(tab) == no_stars }
+}
+
+test "a tab that failed to save, and then slept through a clearing, can't undo it" {
+  (clearer, sleeper) = (open_tab("/"), open_tab("/", browser: "sleeper"))
+  for tab in [clearer, sleeper] { make_move(tab, "tip") }
+  sleeper.click("Next shelf")
+  sleeper.set_storage_full(true)
+  make_moves(sleeper, "JAMS BOON, JAMS BODY")
+  sleeper.set_storage_full(false)
+  clear_them(clearer)
+  sleeper.store(:local, "progress", clearer.stored(:local, "progress"), is_heard: false)
+  sleeper.click(each("Play again", "Next shelf"))
+  sleeper.reload()
+  expect look_up_tally(sleeper) == no_stars
 }
 
 const wins: List<(Text, Text)> = [
@@ -164,4 +216,39 @@ test "whenever the storage is full, what a tab shows without a warning is what's
   }
 
   expect straight_shelves(open_tab("/")) == kept
+}
+
+test "a daily game that the first version saved is picked up" {
+  tab = open_blank_tab()
+  tab.store(:local, "progress", old_save("RUG MOTTO, BUG MOTTO", stars: 0, bookmark: "daily"))
+  tab.visit("/")
+  expect ticket(tab) == ["RUG MOTTO", "BUG MOTTO"] and moves_left(tab) == "4 moves left"
+}
+
+test "the game starts afresh if what's saved can't be read" {
+  tab = open_blank_tab()
+  tab.store(
+    :local,
+    "progress",
+    each("junk", `{"records":{"TEA POT":{"stars":9}}}`, `{"bookmark":"NO SUCH"}`),
+  )
+  tab.visit("/")
+  expect ticket(tab) == ["TEA POT"]
+}
+
+test "a damaged save looks like a new player's, and its text is set aside at the next move" {
+  tab = open_tab("/")
+  make_moves(tab, "TIP POT")
+  tab.click("Next shelf")
+  make_moves(tab, "JAMS BOON, JAMS BODY")
+  whole = tab.stored(:local, "progress") else panic("nothing was saved")
+  damaged = whole[..whole.size - 5]
+  tab.store(:local, "progress", damaged, is_heard: each(false, true))
+  tab.reload()
+  expect ticket(tab) == ["TEA POT"]
+  expect look_up_tally(tab) == no_stars
+  make_moves(tab, "TO SPOT")
+  expect not is_warning(tab)
+  tab.reload()
+  expect ticket(tab) == ["TEA POT", "TO SPOT"] and tab.stored(:local, "progress.unread") == damaged
 }

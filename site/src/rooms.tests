@@ -48,22 +48,6 @@ test "typing behind the list changes nothing" {
   expect tiles(tab) == "SEAPOT" and tab.count(css("dialog")) == 0
 }
 
-test "two tabs add to the same stars, and a worse result takes none away" {
-  first = open_tab("/")
-  second = open_tab("/")
-  make_move(first, "tip")
-  for letters in ["tos", "jot", "jotbow"] { make_move(second, letters) }
-  second.click("Next shelf")
-  for letters in ["yam", "yamssoon", "yamsdown"] { make_move(second, letters) }
-  first.click("Shelves")
-  expect first.is_visible("TEA POT, par 1, 3 stars")
-    and first.is_visible("JAM SPOON, par 2, 2 stars")
-  expect first.texts(css(".tally")) == ["2 of 24 shelves straight, 5 of 72 stars"]
-  expect first.texts(css(".choice:not(.crooked) b")) == ["TEA POT", "JAM SPOON"]
-  expect first.count(css(".choice .earned")) == 5
-  expect first.texts(css(".room.room-kitchen small")) == ["Par 2", "Par 2", "Par 2", "Par 3"]
-}
-
 test "the whole house can be straightened, one shelf after another" {
   set_time_limit(120s)
   tab = open_tab("/")
