@@ -44,6 +44,7 @@ view Page() {
   </div>
 }
 
+// This isn't a toast, since it has to show until a shelf is opened.
 view BadLink() {
   link = session.followed_link else return
   reason = wording.describe_link(link) else return

@@ -1,5 +1,5 @@
 import test_tabs { css, open_tab }
-import ./player { open_shelf }
+import ./player { open_shelf, stars_won, ticket, write }
 
 with test_tabs
 
@@ -8,6 +8,30 @@ test "the first shelf shows its letters, their weights and each side's total" {
   expect tab.texts(css(".tile .letter")) == ["T", "E", "A", "P", "O", "T"]
   expect tab.texts(css(".tile .weight")) == ["2", "1", "1", "3", "1", "2"]
   expect tab.texts(css(".total.left")) == ["4"] and tab.texts(css(".total.right")) == ["6"]
+}
+
+test "the README's first shelf plays as it's shown there" {
+  tab = open_tab("/")
+  for key in ["t", "i", "p"] { tab.press(key) }
+  expect tab.texts(css(".forecast")) == ["6 against 6, so the bubble will stay put:"]
+  tab.press("enter")
+  expect tab.texts(css(".verdict")) == ["TIP and POT weigh 6 each. You took 1 move, right on par."]
+  expect stars_won(tab) == 3
+  tab.click("Play again")
+  moves = [
+    ("tos", "5 against 6, so the bubble will drift left:", "TO SPOT"),
+    ("jot", "9 against 8, so the bubble will drift right:", "JOT POT"),
+    ("jotbow", "11 against 11, so the bubble will stay put:", "JOT BOW"),
+  ]
+
+  for (letters, forecast, words) in moves {
+    write(tab, letters)
+    expect tab.texts(css(".forecast")) == [forecast]
+    tab.press("enter")
+    expect ticket(tab).last() == words
+  }
+
+  expect stars_won(tab) == 2
 }
 
 test "How to play, Calendar, Shelves and the longest level fit a small phone" {

@@ -38,6 +38,7 @@ fn turn(months: Int) {
   if not can_turn(months) { focus_cursor() }
 }
 
+// list_keys won't do here, since the arrows go two ways and on into other months.
 fn day_after_key(key: Str, day: Date) -> Date? {
   match key {
     "ArrowLeft" => day.plus_days(-1)

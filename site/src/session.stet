@@ -36,7 +36,7 @@ pub live can_undo = @has_pencilled or (@game.route.moves() > 0 and @game.stage()
 // The tile that the next letter goes on.
 pub var cursor = 0
 
-// Why the last thing that the player tried was refused.
+// Why the last thing that the player tried was refused. A toast would be too far from the letters.
 pub var complaint: Text? = none
 
 // Where the next move leads, if the player has asked for a hint.
